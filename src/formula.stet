@@ -1,0 +1,169 @@
+// An amount that takes one multiplication and one subtraction to work out from the income.
+import big { Integer }
+import ./fraction { Fraction, cancel, common_factor, is_positive }
+import ./ratio { Ratio, whole }
+import ./span { Span }
+
+// The amount is (slope × income + offset) / denominator.
+pub data Formula { slope: Integer, offset: Integer, denominator: Integer }
+  where is_positive(denominator)
+
+pub spec fn Formula.value_at(self, income: Int) -> Ratio {
+  Ratio { top: @slope.value() * income + @offset.value(), bottom: @denominator.value() }
+}
+
+pub fn Formula.fixed(amount: Fraction) -> Formula {
+  claim every income: Integer { result.value_at(income.value()) == amount.value() }
+
+  Formula { slope: Integer.from_int(0), offset: amount.numerator, denominator: amount.denominator }
+}
+
+pub fn Formula.whole(amount: Int) -> Formula {
+  claim every income: Integer { result.value_at(income.value()) == whole(amount) }
+
+  Formula.fixed(Fraction.whole(Integer.from_int(amount)))
+}
+
+// The formula for the income itself.
+pub fn Formula.income() -> Formula {
+  claim every income: Integer { result.value_at(income.value()) == whole(income.value()) }
+
+  one = Integer.from_int(1)
+  Formula { slope: one, offset: Integer.from_int(0), denominator: one }
+}
+
+pub fn Formula.at(self, income: Integer) -> Fraction {
+  claim result.value() == @value_at(income.value())
+
+  Fraction { numerator: @slope.mul(income).add(@offset), denominator: @denominator }
+}
+
+// The leaflet has the amount as income × rate - deduction.
+pub fn Formula.rate(self) -> Fraction { Fraction { numerator: @slope, denominator: @denominator } }
+
+pub fn Formula.deduction(self) -> Fraction {
+  claim every income: Integer {
+    whole(income.value())
+      .times(@rate().value())
+      .minus(result.value())
+      .equals(@value_at(income.value()))
+  }
+
+  Fraction { numerator: @offset.neg(), denominator: @denominator }
+}
+
+pub fn Formula.is_fixed(self) -> Bool { @slope.is_zero() }
+
+// Keeps the numbers small, however many rules a formula has been through.
+fn Formula.reduced(self) -> Formula {
+  claim every income: Integer {
+    result.value_at(income.value()).equals(@value_at(income.value()))
+  }
+
+  factor = common_factor(common_factor(@slope, @denominator), @offset)
+  Formula {
+    slope: cancel(@slope, factor),
+    offset: cancel(@offset, factor),
+    denominator: cancel(@denominator, factor),
+  }
+}
+
+pub fn Formula.plus(self, other: Formula) -> Formula {
+  claim every income: Integer {
+    x = income.value()
+    result.value_at(x).equals(@value_at(x).plus(other.value_at(x)))
+  }
+
+  Formula {
+    slope: @slope.mul(other.denominator).add(other.slope.mul(@denominator)),
+    offset: @offset.mul(other.denominator).add(other.offset.mul(@denominator)),
+    denominator: @denominator.mul(other.denominator),
+  }.reduced()
+}
+
+pub fn Formula.minus(self, other: Formula) -> Formula {
+  claim every income: Integer {
+    x = income.value()
+    result.value_at(x).equals(@value_at(x).minus(other.value_at(x)))
+  }
+
+  @plus(Formula { ..other, slope: other.slope.neg(), offset: other.offset.neg() })
+}
+
+// Returns none if both vary with the income, since their product is then a curve.
+pub fn Formula.times(self, other: Formula) -> Formula? {
+  claim (result is not none) == (@is_fixed() or other.is_fixed())
+  claim if result is some(product) {
+    every income: Integer {
+      x = income.value()
+      product.value_at(x).equals(@value_at(x).times(other.value_at(x)))
+    }
+  }
+
+  if not @is_fixed() and not other.is_fixed() { return none }
+  Formula {
+    slope: @slope.mul(other.offset).add(other.slope.mul(@offset)),
+    offset: @offset.mul(other.offset),
+    denominator: @denominator.mul(other.denominator),
+  }.reduced()
+}
+
+// Returns none if the divisor is zero or varies with the income.
+pub fn Formula.over(self, divisor: Formula) -> Formula? {
+  claim (result is not none) == (divisor.is_fixed() and divisor.offset.value() != 0)
+  claim if result is some(quotient) {
+    every income: Integer {
+      x = income.value()
+      quotient.value_at(x).equals(@value_at(x).over(divisor.value_at(x)))
+    }
+  }
+
+  if not divisor.is_fixed() or divisor.offset.is_zero() { return none }
+  scale = if divisor.offset.negative { divisor.denominator.neg() } else { divisor.denominator }
+  Formula {
+    slope: @slope.mul(scale),
+    offset: @offset.mul(scale),
+    denominator: @denominator.mul(divisor.offset.abs()),
+  }.reduced()
+}
+
+// Says whether this amount is below the other at the span's first income, and ends the span at the
+// last income that has the same answer. Every boundary in a table is found here.
+pub fn Formula.stays_below(self, other: Formula, edit span: Span) -> Bool {
+  claim span.is_start_of(old span)
+  claim every income: Integer {
+    x = income.value()
+    if span.has(x) { result == @value_at(x).is_below(other.value_at(x)) }
+  }
+
+  // This amount is below the other wherever slope × income < gap.
+  slope = @slope.mul(other.denominator).sub(other.slope.mul(@denominator))
+  gap = other.offset.mul(@denominator).sub(@offset.mul(other.denominator))
+  prove every income: Integer {
+    x = income.value()
+    @value_at(x).is_below(other.value_at(x)) == (slope.value() * x < gap.value())
+  }
+
+  product_stays_below(slope, gap, edit span)
+}
+
+fn product_stays_below(slope: Integer, gap: Integer, edit span: Span) -> Bool {
+  claim span.is_start_of(old span)
+  claim every income: Integer {
+    if span.has(income.value()) { result == (slope.value() * income.value() < gap.value()) }
+  }
+
+  is_below = slope.mul(span.first).compare(gap) < 0
+  if is_below and is_positive(slope) { span.end_by(floor_quotient(gap.sub_int(1), slope)) }
+  if not is_below and slope.negative { span.end_by(floor_quotient(gap.neg(), slope.neg())) }
+  is_below
+}
+
+pub fn floor_quotient(dividend: Integer, divisor: Integer) -> Integer {
+  require is_positive(divisor)
+  claim result.value() * divisor.value()
+    <= dividend.value()
+    < (result.value() + 1) * divisor.value()
+
+  (dividend.div_rem_floor(divisor) else panic("the divisor is positive")).quotient
+}

@@ -1,0 +1,27 @@
+import big { Integer }
+
+// The whole incomes from `first` to `last`, including both. With no `last`, they go on forever.
+pub data Span { first: Integer, last: Integer? = none }
+
+pub spec fn Span.has(self, income: Int) -> Bool {
+  @first.value() <= income and not (@last is some(last) and last.value() < income)
+}
+
+// True if this is `longer` with any amount of its end cut off, short of all of it.
+pub spec fn Span.is_start_of(self, longer: Span) -> Bool {
+  @first.value() == longer.first.value()
+    and (if longer.has(@first.value()) { @has(@first.value()) })
+    and (if longer.last is some(end) { @last is some(last) and last.value() <= end.value() })
+}
+
+pub fn Span.end_by(edit self, take last: Integer) {
+  claim @first == old @first
+  claim if @last is some(end) {
+    end.value() == if old @last is some(was) { min(was.value(), last.value()) } else { last.value() }
+  } else {
+    false
+  }
+
+  if @last is some(end) and end.compare(last) <= 0 { return }
+  @last = last
+}
