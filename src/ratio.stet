@@ -1,4 +1,5 @@
-// The arithmetic of fractions as it's taught at school, for claims to be written in. None of it runs.
+// The arithmetic of fractions as it's taught at school, for claims to be written in. None of it
+// runs.
 
 // A Ratio is never reduced, so compare two with `equals`.
 pub spec data Ratio { top: Int, bottom: Int }

@@ -17,7 +17,8 @@ pub spec fn Span.is_start_of(self, longer: Span) -> Bool {
 pub fn Span.end_by(edit self, take last: Integer) {
   claim @first == old @first
   claim if @last is some(end) {
-    end.value() == if old @last is some(was) { min(was.value(), last.value()) } else { last.value() }
+    end.value()
+      == if old @last is some(was) { min(was.value(), last.value()) } else { last.value() }
   } else {
     false
   }

@@ -1,0 +1,252 @@
+// Collapses each rule into one formula, for a span of incomes.
+//
+// The rules are worked through as a clerk would for the span's first income, but with a formula in
+// place of each amount. Every comparison on the way cuts the span short where its answer would
+// change, so the formulas hold for all of the span that's left.
+import big { Integer }
+import ./formula { Formula }
+import ./ratio { Ratio, equal_operands, equals_is_transitive }
+import ./rules { Bracket, Condition, Expression, Operator, Rule, amounts, bracket_tax }
+import ./span { Span }
+
+pub table Obstacle | message: Str {
+  varying_product  | "multiplies two amounts that both vary with the income, so it has no table"
+  varying_divisor  | "divides by an amount that varies with the income, so it has no table"
+  zero_divisor     | "divides by zero"
+}
+
+// The rule on this line can't be collapsed at this income.
+pub data NoFormula { rule: Text, line: Int, income: Integer, obstacle: Obstacle }
+
+// True if each formula gives its rule's amount, at every income in the span.
+pub spec fn follow_rules(formulas: [Formula], rules: [Rule], span: Span) -> Bool {
+  formulas.size == rules.size and every income: Integer {
+    x = income.value()
+    if span.has(x) {
+      every i in 0..rules.size { formulas[i].value_at(x).equals(amounts(rules, x)[i]) }
+    }
+  }
+}
+
+// Returns a formula for each rule, and shortens the span to where they all hold.
+pub fn collapse(rules: [Rule], edit span: Span) -> List<Formula> {
+  claim if succeeds {
+    span.is_start_of(old span) and follow_rules(result, rules, span)
+  }
+
+  var formulas = List<Formula>()
+  for at, rule in rules {
+    invariant span.is_start_of(old span) and follow_rules(formulas, rules[..at], span)
+
+    above = Above { rules: rules[..at], formulas }
+    formula = above.formula_for(rule.expression, edit span) catch obstacle {
+      fail NoFormula { rule: rule.name, line: rule.line, income: span.first, obstacle }
+    }
+
+    formulas.push(formula)
+  }
+
+  formulas
+}
+
+// The rules above the one that's being collapsed, and their formulas.
+type Above { rules: [Rule], formulas: [Formula] }
+
+spec fn Above.value_of(self, expression: Expression, income: Int) -> Ratio {
+  expression.value(amounts(@rules, income), income)
+}
+
+fn Above.formula_for(self, expression: Expression, edit span: Span) -> Formula {
+  proved require follow_rules(@formulas, @rules, span)
+  claim if succeeds { span.is_start_of(old span) }
+  claim if succeeds {
+    every income: Integer {
+      x = income.value()
+      if span.has(x) { result.value_at(x).equals(@value_of(expression, x)) }
+    }
+  }
+
+  match expression {
+    :number(number) => Formula.fixed(number)
+    :income => Formula.income()
+    :rule(position) => @formulas[position]
+    :operation(operator, left, right) => {
+      left_formula = @formula_for(left, edit span)
+      right_formula = @formula_for(right, edit span)
+      formula = apply(operator, left_formula, right_formula, edit span)
+      prove every income: Integer {
+        x = income.value()
+        if span.has(x) { formula.value_at(x).equals(@value_of(expression, x)) }
+      } by {
+        x = income.value()
+        (a, b) = (left_formula.value_at(x), right_formula.value_at(x))
+        applied_to_equals(operator, a, b, @value_of(left, x), @value_of(right, x))
+        equals_is_transitive(formula.value_at(x), operator.applied(a, b), @value_of(expression, x))
+      }
+
+      formula
+    }
+    :brackets(brackets, amount) => {
+      amount_formula = @formula_for(amount, edit span)
+      formula = apply_brackets(brackets, amount_formula, edit span)
+      prove every income: Integer {
+        x = income.value()
+        if span.has(x) { formula.value_at(x).equals(@value_of(expression, x)) }
+      } by {
+        x = income.value()
+        a = amount_formula.value_at(x)
+        bracket_tax_of_equals(brackets, a, @value_of(amount, x))
+        equals_is_transitive(
+          formula.value_at(x),
+          bracket_tax(brackets, a),
+          @value_of(expression, x),
+        )
+      }
+
+      formula
+    }
+    :choice(condition, then, otherwise) => if @decide(condition, edit span) {
+      @formula_for(then, edit span)
+    } else {
+      @formula_for(otherwise, edit span)
+    }
+  }
+}
+
+fn Above.decide(self, condition: Condition, edit span: Span) -> Bool {
+  proved require follow_rules(@formulas, @rules, span)
+  claim if succeeds { span.is_start_of(old span) }
+  claim if succeeds {
+    every income: Integer {
+      x = income.value()
+      if span.has(x) { result == condition.holds(amounts(@rules, x), x) }
+    }
+  }
+
+  match condition {
+    :below(left, right) => {
+      left_formula = @formula_for(left, edit span)
+      right_formula = @formula_for(right, edit span)
+      is_below = left_formula.stays_below(right_formula, edit span)
+      prove every income: Integer {
+        x = income.value()
+        if span.has(x) { is_below == @value_of(left, x).is_below(@value_of(right, x)) }
+      } by {
+        x = income.value()
+        (a, b) = (left_formula.value_at(x), right_formula.value_at(x))
+        equal_operands(a, b, @value_of(left, x), @value_of(right, x))
+      }
+
+      is_below
+    }
+    :opposite(inner) => not @decide(inner, edit span)
+    :both(first, second) => @decide(first, edit span) and @decide(second, edit span)
+    :either(first, second) => @decide(first, edit span) or @decide(second, edit span)
+  }
+}
+
+fn apply(operator: Operator, left: Formula, right: Formula, edit span: Span) -> Formula {
+  claim span.is_start_of(old span)
+  claim if succeeds {
+    every income: Integer {
+      x = income.value()
+      if span.has(x) {
+        result.value_at(x).equals(operator.applied(left.value_at(x), right.value_at(x)))
+      }
+    }
+  }
+
+  match operator {
+    :plus => left.plus(right)
+    :minus => left.minus(right)
+    :times => left.times(right) else fail Obstacle.varying_product
+    :over => left.over(right)
+      else fail if right.is_fixed() { Obstacle.zero_divisor } else { Obstacle.varying_divisor }
+    :min => if left.stays_below(right, edit span) { left } else { right }
+    :max => if left.stays_below(right, edit span) { right } else { left }
+  }
+}
+
+fn apply_brackets(brackets: [Bracket], amount: Formula, edit span: Span) -> Formula {
+  claim span.is_start_of(old span)
+  claim every income: Integer {
+    x = income.value()
+    if span.has(x) {
+      result.value_at(x).equals(bracket_tax(brackets, amount.value_at(x)))
+    }
+  }
+
+  top = brackets.last() else return Formula.whole(0)
+  lower = brackets[..brackets.size - 1]
+  threshold = Formula.fixed(top.threshold)
+  if not threshold.stays_below(amount, edit span) {
+    return apply_brackets(lower, amount, edit span)
+  }
+
+  excess = amount.minus(threshold)
+  top_tax = excess.times(Formula.fixed(top.rate)) else panic("a rate is fixed")
+  lower_tax = apply_brackets(lower, threshold, edit span)
+  tax = lower_tax.plus(top_tax)
+  prove every income: Integer {
+    x = income.value()
+    if span.has(x) {
+      tax.value_at(x).equals(bracket_tax(brackets, amount.value_at(x)))
+    }
+  } by {
+    x = income.value()
+    rate = top.rate.value()
+    exact_excess = amount.value_at(x).minus(top.threshold.value())
+    exact_lower = bracket_tax(lower, top.threshold.value())
+    applied_to_equals(:times, excess.value_at(x), rate, exact_excess, rate)
+    equals_is_transitive(
+      top_tax.value_at(x),
+      excess.value_at(x).times(rate),
+      exact_excess.times(rate),
+    )
+    applied_to_equals(
+      :plus,
+      lower_tax.value_at(x),
+      top_tax.value_at(x),
+      exact_lower,
+      exact_excess.times(rate),
+    )
+    equals_is_transitive(
+      tax.value_at(x),
+      lower_tax.value_at(x).plus(top_tax.value_at(x)),
+      exact_lower.plus(exact_excess.times(rate)),
+    )
+  }
+
+  tax
+}
+
+proof fn applied_to_equals(operator: Operator, a: Ratio, b: Ratio, same_a: Ratio, same_b: Ratio) {
+  claim if a.equals(same_a) and b.equals(same_b) and operator.applied(a, b).bottom > 0 {
+    operator.applied(a, b).equals(operator.applied(same_a, same_b))
+  }
+
+  if a.equals(same_a) and b.equals(same_b) { equal_operands(a, b, same_a, same_b) }
+}
+
+proof fn bracket_tax_of_equals(brackets: [Bracket], a: Ratio, same_a: Ratio) {
+  claim if a.equals(same_a) {
+    bracket_tax(brackets, a).equals(bracket_tax(brackets, same_a))
+  }
+
+  if a.equals(same_a) and brackets.last() is some(top) {
+    lower = brackets[..brackets.size - 1]
+    (threshold, rate) = (top.threshold.value(), top.rate.value())
+    bracket_tax_of_equals(lower, a, same_a)
+    bracket_tax_of_equals(lower, threshold, threshold)
+    equal_operands(threshold, a, threshold, same_a)
+    equal_operands(a, threshold, same_a, threshold)
+    equal_operands(a.minus(threshold), rate, same_a.minus(threshold), rate)
+    lower_tax = bracket_tax(lower, threshold)
+    equal_operands(
+      lower_tax,
+      a.minus(threshold).times(rate),
+      lower_tax,
+      same_a.minus(threshold).times(rate),
+    )
+  }
+}

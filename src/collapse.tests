@@ -1,0 +1,46 @@
+import ./fraction { Fraction }
+
+fn number(top: Int, bottom: Int = 1) -> Fraction {
+  Fraction { numerator: Integer.from_int(top), denominator: Integer.from_int(bottom) }
+}
+
+// Returns the last rule's formula from this income on, and where that ends.
+fn collapsed(expressions: List<Expression>, first: Int) -> (Text, Int?) {
+  rules = expressions.map(expression => Rule { name: "tax", line: 1, expression })
+  var span = Span { first: Integer.from_int(first) }
+  formula = collapse(rules, edit span)[rules.size - 1]
+  ("{formula.rate().text()} x - {formula.deduction().text()}", span.last?.to_int())
+}
+
+test "brackets are stretched by the household's shares" {
+  scale: List<Bracket> = [
+    Bracket { threshold: number(100), rate: number(1, 10) },
+    Bracket { threshold: number(200), rate: number(3, 10) },
+  ]
+  rules: List<Expression> = [
+    :number(number(5, 2)),
+    :operation(:times, :rule(0), :brackets(scale, :operation(:over, :income, :rule(0)))),
+  ]
+  expect collapsed(rules, 0) == ("0 x - 0", 250)
+  expect collapsed(rules, 251) == ("0.1 x - 25", 500)
+  expect collapsed(rules, 501) == ("0.3 x - 125", none)
+}
+
+test "only the branch that's taken has to have a formula" {
+  square = Expression.operation(:times, :income, :income)
+  rules: List<Expression> = [:choice(:below(:income, :number(number(50))), :income, square)]
+  expect collapsed(rules, 0) == ("1 x - 0", 49)
+  expect collapsed(rules, 50) fails NoFormula { obstacle: :varying_product, .. }
+}
+
+test "a divisor has to be fixed, and not zero" {
+  expect collapsed([:operation(:over, :income, :income)], 1) fails NoFormula {
+    obstacle: :varying_divisor,
+    ..,
+  }
+
+  expect collapsed([:operation(:over, :income, :number(number(0)))], 1) fails NoFormula {
+    obstacle: :zero_divisor,
+    ..,
+  }
+}
