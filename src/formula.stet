@@ -54,6 +54,24 @@ pub fn Formula.deduction(self) -> Fraction {
 
 pub fn Formula.is_fixed(self) -> Bool { @slope.is_zero() }
 
+pub fn Formula.agrees_at(self, other: Formula, income: Integer) -> Bool {
+  claim result == @value_at(income.value()).equals(other.value_at(income.value()))
+
+  (mine, theirs) = (@at(income), other.at(income))
+  not mine.is_below(theirs) and not theirs.is_below(mine)
+}
+
+pub fn Formula.is_same_as(self, other: Formula) -> Bool {
+  claim if result {
+    every income: Integer {
+      @value_at(income.value()).equals(other.value_at(income.value()))
+    }
+  }
+
+  @slope.mul(other.denominator).compare(other.slope.mul(@denominator)) == 0
+    and @offset.mul(other.denominator).compare(other.offset.mul(@denominator)) == 0
+}
+
 // Keeps the numbers small, however many rules a formula has been through.
 fn Formula.reduced(self) -> Formula {
   claim every income: Integer {

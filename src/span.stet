@@ -14,6 +14,12 @@ pub spec fn Span.is_start_of(self, longer: Span) -> Bool {
     and (if longer.last is some(end) { @last is some(last) and last.value() <= end.value() })
 }
 
+pub fn Span.is_one_income(self) -> Bool {
+  claim result == (@last is some(last) and last.value() == @first.value())
+
+  @last is some(last) and last.compare(@first) == 0
+}
+
 pub fn Span.end_by(edit self, take last: Integer) {
   claim @first == old @first
   claim if @last is some(end) {

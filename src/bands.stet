@@ -1,0 +1,119 @@
+// Builds a household's table: the bands of income, and the formula for the tax in each.
+import big { Integer }
+import ./collapse { collapse }
+import ./formula { Formula }
+import ./ratio { equals_is_transitive }
+import ./rules { Rule, exact_tax }
+import ./span { Span }
+
+pub data Band { span: Span, formula: Formula }
+
+// True if the bands start at zero, and follow one another with no gap or overlap.
+pub spec fn are_consecutive(bands: [Band]) -> Bool {
+  bands.size > 0
+    and bands[0].span.first.value() == 0
+    and (every band in bands { band.span.has(band.span.first.value()) })
+    and every i in 1..bands.size { bands[i].follows(bands[i - 1]) }
+}
+
+pub spec fn Band.follows(self, previous: Band) -> Bool {
+  previous.span.last is some(last) and last.value() + 1 == @span.first.value()
+}
+
+// True if the band's formula gives exactly the tax that the rules do, for every income in it.
+pub spec fn Band.is_exact(self, rules: [Rule]) -> Bool {
+  every income: Integer {
+    x = income.value()
+    if @span.has(x) { @formula.value_at(x).equals(exact_tax(rules, x)) }
+  }
+}
+
+// True if the previous band's formula would be wrong for this one's first income.
+pub spec fn Band.departs_from(self, previous: Band) -> Bool {
+  first = @span.first.value()
+  not previous.formula.value_at(first).equals(@formula.value_at(first))
+}
+
+pub fn tabulate(rules: [Rule]) -> List<Band> {
+  require rules.size > 0
+  claim if succeeds {
+    are_consecutive(result) and result[result.size - 1].span.last is none
+  }
+
+  claim if succeeds {
+    every band in result { band.is_exact(rules) }
+  }
+
+  claim if succeeds {
+    every i in 1..result.size { result[i].departs_from(result[i - 1]) }
+  }
+
+  var bands: List<Band> = [band_from(rules, Integer.from_int(0))]
+  while bands[bands.size - 1].span.last is some(last) {
+    invariant are_consecutive(bands)
+    invariant every band in bands { band.is_exact(rules) }
+    invariant every i in 1..bands.size { bands[i].departs_from(bands[i - 1]) }
+
+    top = bands.size - 1
+    next = band_from(rules, last.add_int(1))
+    if bands[top].extended_into(next) is some(longer) {
+      spec first = longer.span.first.value()
+      proof if top > 0 {
+        equals_is_transitive(
+          bands[top - 1].formula.value_at(first),
+          longer.formula.value_at(first),
+          bands[top].formula.value_at(first),
+        )
+      }
+
+      bands[top] = longer
+    } else {
+      bands.push(next)
+    }
+  }
+
+  bands
+}
+
+fn band_from(rules: [Rule], take first: Integer) -> Band {
+  require rules.size > 0
+  claim if succeeds { result.span.first.value() == (old first).value() }
+  claim if succeeds {
+    result.span.has(result.span.first.value()) and result.is_exact(rules)
+  }
+
+  var span = Span { first }
+  formulas = collapse(rules, edit span)
+  Band { span, formula: formulas[rules.size - 1] }
+}
+
+// Returns this band with some or all of the next one merged into it, or none if the formula really
+// changes between them.
+fn Band.extended_into(self, next: Band) -> Band? {
+  claim if result is some(longer) {
+    first = @span.first.value()
+    longer.span.first == @span.first
+      and longer.formula.value_at(first).equals(@formula.value_at(first))
+  }
+
+  if @formula.is_same_as(next.formula)
+      or @span.is_one_income() and @formula.agrees_at(next.formula, @span.first) {
+    return Band { span: Span { ..@span, last: next.span.last }, formula: next.formula }
+  }
+
+  // An income at which both formulas meet goes in the lower band, as in "up to 11 294".
+  if @formula.agrees_at(next.formula, next.span.first) {
+    return Band { ..self, span: Span { ..@span, last: next.span.first } }
+  }
+
+  none
+}
+
+// Nobody's income falls between the bands, or beyond them, or in two of them.
+pub proof fn income_is_in_one_band(bands: [Band], income: Int) {
+  require are_consecutive(bands), income >= 0
+  claim bands.count(band => band.span.has(income))
+    == if bands[bands.size - 1].span.last is some(last) and last.value() < income { 0 } else { 1 }
+
+  if bands.size > 1 { income_is_in_one_band(bands[..bands.size - 1], income) }
+}
