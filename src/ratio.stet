@@ -33,6 +33,22 @@ pub spec fn Ratio.over(self, other: Ratio) -> Ratio {
   }
 }
 
+// The greatest whole number that isn't above this one.
+pub spec fn Ratio.floor(self) -> Int {
+  claim if @bottom > 0 { result * @bottom <= @top < (result + 1) * @bottom }
+
+  if @bottom > 0 { @top.floor_div(@bottom) } else { 0 }
+}
+
+pub proof fn equals_have_one_floor(a: Ratio, b: Ratio) {
+  claim if a.equals(b) { a.floor() == b.floor() }
+
+  if a.equals(b) {
+    equal_operands(a, whole(b.floor()), b, whole(b.floor()))
+    equal_operands(a, whole(b.floor() + 1), b, whole(b.floor() + 1))
+  }
+}
+
 pub proof fn equals_is_transitive(a: Ratio, b: Ratio, c: Ratio) {
   claim if a.equals(b) and b.equals(c) { a.equals(c) }
 }

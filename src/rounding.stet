@@ -1,0 +1,70 @@
+// The one rounding that's applied, to the final tax. A *coin* is the euro or cent that it rounds
+// to.
+import big { Integer }
+import ./formula { floor_quotient }
+import ./fraction { Fraction }
+import ./ratio { Ratio, equals_have_one_floor, whole }
+
+pub data Rounding { direction: Direction = :nearest, coin: Coin = :euro }
+
+// Up means toward more tax, even for a refund, and a half goes up.
+pub table Direction | words: Str {
+  nearest           | "to the nearest"
+  down              | "down to the"
+  up                | "up to the"
+}
+
+pub table Coin | per_euro: Int {
+  euro         | 1
+  cent         | 100
+}
+
+// The amount as a whole number of coins.
+pub spec fn Rounding.rounded(self, amount: Ratio) -> Int {
+  coins = amount.times(whole(@coin.per_euro))
+  match @direction {
+    :nearest => coins.plus(Ratio { top: 1, bottom: 2 }).floor()
+    :down => coins.floor()
+    :up => -whole(0).minus(coins).floor()
+  }
+}
+
+// Rounds an amount in euros to a whole number of coins.
+pub fn Rounding.coins(self, amount: Fraction) -> Integer {
+  claim result.value() == @rounded(amount.value()) by {
+    cases @direction
+    cases @coin
+  }
+
+  // Rounding never moves the tax by as much as one coin.
+  claim -amount.denominator.value()
+    < result.value() * amount.denominator.value() - amount.numerator.value() * @coin.per_euro
+    < amount.denominator.value()
+
+  doubled = amount.numerator.mul_int(2 * @coin.per_euro)
+  floor_quotient(doubled.add(@bias(amount.denominator)), amount.denominator.mul_int(2))
+}
+
+// What to add to a numerator over twice this denominator, so that rounding down gives this
+// rounding.
+fn Rounding.bias(self, denominator: Integer) -> Integer {
+  match @direction {
+    :nearest => denominator
+    :down => Integer.from_int(0)
+    :up => denominator.mul_int(2).sub_int(1)
+  }
+}
+
+pub fn Rounding.in_euros(self, take coins: Integer) -> Fraction {
+  Fraction { numerator: coins, denominator: Integer.from_int(@coin.per_euro) }
+}
+
+pub proof fn equal_amounts_round_alike(rounding: Rounding, a: Ratio, b: Ratio) {
+  claim if a.equals(b) { rounding.rounded(a) == rounding.rounded(b) }
+
+  scale = whole(rounding.coin.per_euro)
+  half = Ratio { top: 1, bottom: 2 }
+  equals_have_one_floor(a.times(scale).plus(half), b.times(scale).plus(half))
+  equals_have_one_floor(a.times(scale), b.times(scale))
+  equals_have_one_floor(whole(0).minus(a.times(scale)), whole(0).minus(b.times(scale)))
+}
