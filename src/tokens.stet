@@ -1,0 +1,73 @@
+// The words, numbers and quoted names that a rules file is made of.
+import big { Integer }
+import scan { Scanner }
+import system
+import unicode
+import ./fraction { Fraction }
+
+const digits = ascii_set("0123456789")
+
+// Returns the next word without consuming it. It's empty if something else comes next.
+pub fn peek_word(edit input: Scanner) -> Text {
+  if input.skip_to_token() is some(byte) and byte.is_digit() { return "" }
+  unicode.split_prefix_where(input.rest, c => unicode.is_letter(c) or c.is_digit() or c == '_').0
+}
+
+pub fn eat_word(edit input: Scanner, word: Str) -> Bool {
+  peek_word(edit input) == word and input.eat(word)
+}
+
+pub fn expect_word(edit input: Scanner, word: Str) {
+  if not eat_word(edit input, word) { fail input.error("expected `{word}`") }
+}
+
+pub fn is_at_number(edit input: Scanner) -> Bool {
+  input.skip_to_token() is some(byte) and byte.is_digit()
+}
+
+// Reads a number such as `11 294`, `2.5` or `45.25%`.
+pub fn read_number(edit input: Scanner) -> Fraction {
+  if not is_at_number(edit input) { fail input.error("expected a number") }
+  var written = copy input.eat_while(digits), places: Size = 0
+  if written.size <= 3 {
+    while starts_with_thousands(input.rest) and input.eat(" ") {
+      written.add(input.eat_while(digits))
+    }
+  }
+
+  if input.eat(".") {
+    decimals = input.eat_while(digits)
+    if decimals.is_empty() { fail input.error("expected a digit after the decimal point") }
+    written.add(decimals)
+    places = decimals.size
+  }
+
+  // Otherwise `max(0,5 * x)` would be accepted, and not mean what a French writer meant by it.
+  if input.rest.bytes is [',', next, ..] and next.is_digit() {
+    fail input.error(
+      "write numbers as in 1 234.5, and put a space after a comma between two numbers"
+    )
+  }
+
+  if input.eat_token("%") { places += 2 }
+  Fraction {
+    numerator: Integer.parse_decimal(written, system.no_limit) else panic("they're all digits"),
+    denominator: Integer.from_int(10).pow(places),
+  }
+}
+
+fn starts_with_thousands(rest: Str) -> Bool {
+  rest.starts_with(" ") and rest.bytes.skip(1, digits) == 4
+}
+
+// Reads a title or a household's name, which is in double quotes.
+pub fn read_quoted(edit input: Scanner) -> Text {
+  if not input.eat_token("\"") { fail input.error("expected a name in double quotes") }
+  text = copy input.eat_chars_while(
+    c => c != '"' and c != '\n' and c != '\t' and not c.is_unsafe_to_print()
+  )
+  if not input.rest.starts_with("\"") { fail input.error("expected a closing double quote") }
+  if text.is_blank() { fail input.error("a name can't be blank") }
+  _ = input.eat("\"")
+  text.trim()
+}
