@@ -1,0 +1,72 @@
+import big { Integer }
+import ./tax_table { TaxTable }
+
+const income_tax: [u8] = embed "../examples/income-tax.rules"
+
+fn tax_in(text: Str, household: Size, income: Int) -> Text {
+  book = parse(text)
+  table = TaxTable.new(book.rules_for(book.households[household]), book.rounding else Rounding {})
+  table.rounding.in_euros(table.tax(Integer.from_int(income))).money()
+}
+
+fn income_tax_on(household: Size, income: Int) -> Text {
+  tax_in(income_tax.utf8_lossy(), household, income)
+}
+
+// These were worked out by hand.
+test income_tax_on {
+  0, 17_000  => "0"
+  0, 20_000  => "518"    // 957.66, less a rebate of 439.65885
+  0, 30_000  => "2 286"  // 1 925.33 + 360.90
+  1, 60_000  => "4 572"
+  2, 60_000  => "2 729"   // 2 872.98, less a rebate of 143.97655
+  2, 100_000 => "13 054"  // 16 572.46 without the children, less the cap of 3 518
+}
+
+test "facts can be given in any order" {
+  text = "household \"A\": a = 1, b = 2  household \"B\": b = 30, a = 4  tax = a - b"
+  expect tax_in(text, 0, 0) == "-1" and tax_in(text, 1, 0) == "-26"
+}
+
+test "a file from a French word processor is read" {
+  text = "\u{feff}round down to the cent\r\nhousehold \"A\"\u{a0}:a=1\u{202f}000\r\ntax = a / 3 * 2\u{a0}%\r\n"
+  expect tax_in(text, 0, 0) == "6.66"
+}
+
+// The text follows a line that has a household.
+fn mistake_in(text: Str) -> Text {
+  _ = parse("household \"A\": shares = 1\n{text}") catch e {
+    return "{e.line}:{e.column}: {e.message}"
+  }
+
+  "no mistake"
+}
+
+test mistake_in {
+  "tax = 1"                               => "no mistake"
+  ""                                      => "2:1: the last rule has to be `tax = ...`"
+  "tax = 1\nrebate = 2"                   => "3:11: the last rule has to be `tax = ...`"
+  "tax = tax"                             => "2:7: `tax` isn't defined above this rule"
+  "shares = 2"                            => "2:1: `shares` is already defined"
+  "income = 2"                            => "2:1: `income` is a keyword, so it can't be a name"
+  "tax = 1 2"                             => "2:9: expected a name"
+  `title "a" title "b"`                   => "2:11: there's already a title"
+  "round up to the euro round up to the cent" => "2:22: the tax is only rounded once"
+  "round to the nearest ten"              => "2:6: expected `to the nearest`, `down to the` or `up to the`, and `euro` or `cent`"
+  `household "A": shares = 2`             => "2:1: there's already a household of this name"
+  `household "B"`                         => "2:1: every household needs the same facts as the first: shares"
+  `household "B": shares = 1, shares = 2` => "2:1: every household needs the same facts as the first: shares"
+  `tax = 1 household "B"`                 => "2:9: households go above the rules"
+  "brackets b tax = 1"                    => "2:12: expected a number"
+  "brackets b 11 above 5"                 => "2:12: a rate needs a % sign"
+  "brackets b\n1% above 5\n2% above 5"    => "4:1: each threshold has to be higher than the one before"
+  "tax = {"(".repeat(5_000)}"             => "2:1007: this is nested too deeply"
+}
+
+test "there has to be a household" {
+  expect parse("") fails scan.ParseError { message: "there's no household", .. }
+  expect parse("tax = 1") fails scan.ParseError {
+    message: "name a household above the first rule",
+    ..,
+  }
+}
