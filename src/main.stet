@@ -1,48 +1,50 @@
-// program [FILE]
+// reckoner RULES
 //
-// Reads the named file, or standard input if there's none, passes the bytes to the rules module,
-// and writes the result to standard output.
+// Reads a rules file, and prints its leaflet. The whole leaflet is made before any of it is
+// printed.
 import cli
 import io
 import system
-import ./sample
+import ./fraction { grouped }
+import ./leaflet
+import ./rulebook
 
-// Reads a file, and writes the result.
-data Options { file: cli.File? }
-
-Options is cli.Cli { file as "FILE" }
-
-// The ways that a run can fail. Each one holds the message for the user.
-type Failure = read_failed(Text) | write_failed(Text)
-
-// This keeps the whole input in memory. If it may be large, use the reader's `each_line` instead.
-fn read_input(file: cli.File?) -> List<u8> {
-  reader = if file is some(named) { io.reader(named.path()) } else { io.stdin() }
-  reader.read_all()
+// Collapses layered tax rules into a table of income bands for each household, and prints a
+// leaflet.
+data Options {
+  rules: cli.FileOrDash,  // the rules file, or - for standard input
 }
 
-// If you add commands that change saved data, have them all save through one function, and check
-// your rules about that data there (`stet doc PROVE-MORE.change`).
-fn run(options: Options) {
-  input = read_input(options.file) catch e { fail Failure.read_failed("{e}") }
-  output = sample.process(input)
-  io.with_stdout(printer => printer(output)) catch e {
-    fail Failure.write_failed("the output is incomplete: {e.text()}")
-  }
+Options is cli.Cli { rules as "RULES" }
+
+const bad_rules: u8 = 1
+const unreadable: u8 = 2
+const output_lost: u8 = 3
+
+fn report(exit_code: u8, message: Str) -> u8 {
+  io.report(exit_code, "reckoner: {system.unquoted_line(message)}")
 }
 
-// Prints the message on standard error, with any control characters escaped, and returns the code.
-fn report_error(exit_code: u8, message: Str) -> u8 {
-  io.report(exit_code, "program: {system.unquoted_line(message)}")
+fn describe(failure: leaflet.NoTable) -> Text {
+  cause = failure.cause
+  "line {cause.line}: for \"{failure.household}\" at an income of {grouped(cause.income)}, "
+    + "`{cause.rule}` {cause.obstacle.message}"
 }
 
 fn main() -> u8 {
-  options = cli.read<Options>("program") catch e { return cli.report(e) }
-  run(options) catch failure {
-    return match failure {
-      :read_failed(message) => report_error(2, message)
-      :write_failed(message) => report_error(3, message)
-    }
+  options = cli.read<Options>("reckoner") catch e { return cli.report(e) }
+  bytes = io.reader_or_stdin(options.rules.path()).read_all() catch e {
+    return report(unreadable, "{e}")
+  }
+
+  text = bytes.utf8() else return report(bad_rules, "the rules have to be saved as UTF-8")
+  book = rulebook.parse(text) catch e {
+    return report(bad_rules, "line {e.line}, column {e.column}: {e.message}")
+  }
+
+  written = leaflet.write(book) catch e { return report(bad_rules, describe(e)) }
+  io.with_stdout(print => print(written)) catch e {
+    return report(output_lost, "the leaflet is incomplete: {e}")
   }
 
   0

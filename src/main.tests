@@ -1,80 +1,57 @@
-// These tests run the real main on a simulated machine. Add your spec's examples here.
-import tasks
-import server/scenarios { CommandResult, check_concurrent, run_command, start_command }
+// These tests run the real main on a simulated machine.
+import server/scenarios { CommandResult, run_command, start_command, write_file }
 
-// Runs a test's commands on a machine that starts with these files.
+const income_tax: [u8] = embed "../examples/income-tax.rules"
+const income_tax_leaflet: [u8] = embed "../examples/income-tax.txt"
+
 fn with_tool(scene: fn()) {
-  scenarios.run(main, autostart: false, files: [("in", "a\nb\n")], scene)
+  scenarios.run(main, autostart: false, files: [("tax.rules", income_tax.utf8_lossy())], scene)
 }
 
-// Commands that may run at the same time on the same files. List every command that writes, and one
-// that reads. The test pauses one command at each of its file operations in turn, and runs the
-// other meanwhile. If two runs never share a file, delete this table and its test.
-table Concurrent | arguments: Str {
-  read           | "in"
-}
-
-test "two commands at once act as if one ran after the other" (
-  first: Concurrent,
-  second: Concurrent,
-) with scenarios {
-  // `busy` lists the messages with which a command refuses to run beside another on purpose.
-  with_tool(() => check_concurrent(first.arguments, second.arguments, busy: ["it's busy"]))
-}
-
-// A test like this one suits a command that writes files. It tries a kill, a power loss and a
-// failing disk at each of the command's file operations, and then runs the command again. `reads`
-// are commands that print the state. Without them, it compares the files.
-//
-//   test "whatever fails, the state is the old one or the new one" with scenarios {
-//     with_tool(() => check_all_or_nothing("append in c", reads: ["show c"]))
-//   }
-
-// The generated input uses only a few words, so that the same word often appears more than once.
-table Word | text: Str {
-  a        | "a"
-  b        | "b"
-  blank    | ""
-}
-
-// Replace this with a model of your spec: work out the answer in a slow and obvious way, and
-// compare the whole output.
-test "matches a simple model" (words: List<Word>, ends_with_newline: Bool) with scenarios {
-  var input = words.map(word => word.text).join("\n")
-  if ends_with_newline { input += "\n" }
-  expected = input  // Compute this from `words`, as the spec describes.
+test "the example's leaflet, from a file or standard input" with scenarios {
   with_tool(() => {
-    expect run_command("", input: input) == CommandResult { stdout: expected }
+    expected = CommandResult { stdout: income_tax_leaflet.utf8_lossy() }
+    expect run_command("tax.rules") == expected
+    expect run_command("-", input: income_tax.utf8_lossy()) == expected
   })
 }
 
-// Changes one byte of a valid input, or truncates the input there. A loop that stops making
-// progress runs into the limits and fails this test.
-test "damaged input doesn't hang the program" (position: u16, new_byte: u8?) {
-  var input = copy "a\nb\n".bytes  // Use an input that has every part of your format in it.
-  index = Int(position) % input.size
-  if new_byte is some(byte) { input[index] = byte } else { input.truncate(index) }
-  _ = tasks.isolated(
-    limits: tasks.Limits { cpu: :total(1s), memory: 1 << 28 },
-    () => sample.process(input).size,
-  )
+fn refusal(message: Str) -> CommandResult {
+  CommandResult { exit_code: 1, stderr: "reckoner: {message}\n" }
 }
 
-// Write one line for each case. Keep long output in a file:
-// `const expected: [u8] = embed "../test/a.out"`.
-test "the spec's examples, and each exit code" with scenarios {
+test "a mistake in the rules is located" with scenarios {
   with_tool(() => {
-    expect run_command("in") == CommandResult { stdout: "a\nb\n" }
+    expect run_command("-", input: "household \"A\"\ntax = incom")
+      == refusal("line 2, column 7: `incom` isn't defined above this rule")
+    write_file("latin.rules", concat(["d", [u8(0xe9)], "cote = 1"]))
+    expect run_command("latin.rules") == refusal("the rules have to be saved as UTF-8")
+  })
+}
+
+test "nothing is printed unless every household has a table" with scenarios {
+  households = "household \"A\": n = 1\nhousehold \"B\": n = 0\n"
+  with_tool(() => {
+    expect run_command("-", input: "{households}tax = income / n")
+      == refusal("line 3: for \"B\" at an income of 0, `tax` divides by zero")
+    expect run_command("-", input: "{households}tax = income * max(0, income - 2 000)") == refusal(
+      "line 3: for \"A\" at an income of 2 001, `tax` multiplies two amounts that both vary with the income, so it has no table"
+    )
+  })
+}
+
+test "a missing file or operand exits with 2" with scenarios {
+  with_tool(() => {
     expect run_command("x")
-      == CommandResult { exit_code: 2, stderr: "program: \"x\": no such file or folder\n" }
+      == CommandResult { exit_code: 2, stderr: "reckoner: \"x\": no such file or folder\n" }
+    expect run_command("").exit_code == 2
     expect run_command("--help").stdout.contains("usage")
   })
 }
 
-// To choose another code, print with `io.write_stdout`.
 test "a reader that goes away ends the tool with 141" with scenarios {
   with_tool(() => {
-    process = start_command("in")
+    process = start_command("tax.rules")
     process.close_output()
     expect process.wait_for_exit(1m) == 141
   })

@@ -1,0 +1,75 @@
+// Writes the leaflet, as plain text.
+import unicode
+import ./collapse { NoFormula }
+import ./formula { Formula }
+import ./fraction { grouped }
+import ./rounding { Rounding }
+import ./rulebook { Household, Rulebook }
+import ./tax_table { TaxTable }
+
+// The rules can't be made into a table for this household.
+pub data NoTable { household: Text, cause: NoFormula }
+
+pub fn write(book: Rulebook) -> Text {
+  rounding = book.rounding else Rounding {}
+  var parts: List<Text> = [
+    heading(book.title else "Tax ready reckoner", "="),
+    instructions(rounding),
+  ]
+  for household in book.households {
+    section = household_section(book, household, rounding) catch cause {
+      fail NoTable { household: household.name, cause }
+    }
+
+    parts.push(section)
+  }
+
+  parts.join("\n")
+}
+
+fn instructions(rounding: Rounding) -> Text {
+  """
+    Find the band for your income in whole euros, and work out its formula without rounding.
+    Then round the result {rounding.direction.words} {rounding.coin.name}.{if rounding.direction is :nearest { " A half goes up." } else { "" }}
+
+    """
+}
+
+fn household_section(book: Rulebook, household: Household, rounding: Rounding) -> Text {
+  rules = book.rules_for(household)
+  table = TaxTable.new(rules, rounding)
+  parts: List<Text> = [heading(household.name, "-"), band_table(table)]
+  parts.join("\n")
+}
+
+fn heading(text: Str, underline: Str) -> Text {
+  "{text}\n{underline.repeat(unicode.display_width(text))}\n"
+}
+
+fn band_table(table: TaxTable) -> Text {
+  var rows: List<List<Text>> = [["Income from", "to", "Tax"]]
+  for band in table.bands {
+    last = if band.span.last is some(last) { grouped(last) } else { "and up" }
+    rows.push([grouped(band.span.first), last, formula_text(band.formula, "income")])
+  }
+
+  unicode.format_table(rows, [:right, :right, :left])
+}
+
+// Writes the formula exactly, with `income` in the income's place.
+fn formula_text(formula: Formula, income: Str) -> Text {
+  (rate, deduction) = (formula.rate(), formula.deduction())
+  addition = deduction.negated()
+  if rate.is_zero() { return addition.money() }
+  if rate.is_negative() and deduction.is_negative() {
+    return "{addition.money()} - {income} × {rate.negated().text()}"
+  }
+
+  product = "{income} × {rate.text()}"
+  if deduction.is_zero() { return product }
+  if deduction.is_negative() {
+    "{product} + {addition.money()}"
+  } else {
+    "{product} - {deduction.money()}"
+  }
+}
