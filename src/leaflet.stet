@@ -5,7 +5,9 @@ import ./formula { Formula }
 import ./fraction { grouped }
 import ./rounding { Rounding }
 import ./rulebook { Household, Rulebook }
+import ./rules { Rule }
 import ./tax_table { TaxTable }
+import ./worked_examples { Boundary, Example, at_boundaries }
 
 // The rules can't be made into a table for this household.
 pub data NoTable { household: Text, cause: NoFormula }
@@ -38,7 +40,11 @@ fn instructions(rounding: Rounding) -> Text {
 fn household_section(book: Rulebook, household: Household, rounding: Rounding) -> Text {
   rules = book.rules_for(household)
   table = TaxTable.new(rules, rounding)
-  parts: List<Text> = [heading(household.name, "-"), band_table(table)]
+  var parts: List<Text> = [heading(household.name, "-"), band_table(table)]
+  for boundary in at_boundaries(table, rules) {
+    parts.push(worked_examples(boundary, rules, rounding))
+  }
+
   parts.join("\n")
 }
 
@@ -73,3 +79,32 @@ fn formula_text(formula: Formula, income: Str) -> Text {
     "{product} - {deduction.money()}"
   }
 }
+
+fn worked_examples(boundary: Boundary, rules: [Rule], rounding: Rounding) -> Text {
+  (below, above) = (boundary.below, boundary.above)
+  var rows: List<List<Text>> = [
+    ["By the rules:", "income", grouped(below.income), grouped(above.income)],
+  ]
+  for at, rule in rules {
+    rows.push(["", rule.name, below.amounts[at].money(), above.amounts[at].money()])
+  }
+
+  "Worked examples at {grouped(below.income)} and {grouped(above.income)}\n"
+    + indented(unicode.format_table(rows, []))
+    + "  By the table:  {calculation(below, rounding)}\n"
+    + "                 {calculation(above, rounding)}\n"
+}
+
+fn calculation(example: Example, rounding: Rounding) -> Text {
+  income = grouped(example.income)
+  exact = example.formula.at(example.income)
+  working = if example.formula.is_fixed() {
+    "{income} has the fixed amount {exact.money()}"
+  } else {
+    "{formula_text(example.formula, income)} = {exact.money()}"
+  }
+
+  "{working}, so the tax is {rounding.in_euros(rounding.coins(exact)).money()}"
+}
+
+fn indented(text: Str) -> Text { text.lines().map(line => "  {line}\n").join("") }

@@ -14,3 +14,18 @@ test formula_for {
   "(5 000 - income) / 10"   => "500 - income × 0.1"
   "-income / 10 - 5"        => "income × -0.1 - 5"
 }
+
+test "a boundary is worked through on both sides" {
+  book = parse(
+    "household \"A\": shares = 3  each_share = income / shares  tax = max(0, each_share - 100)"
+  )
+  expect write(book).contains("""
+    Worked examples at 300 and 301
+      By the rules:  income      300  301
+                     shares      3    3
+                     each_share  100  301/3
+                     tax         0    1/3
+      By the table:  300 has the fixed amount 0, so the tax is 0
+                     301 × 1/3 - 100 = 1/3, so the tax is 0
+    """)
+}

@@ -1,0 +1,60 @@
+// An example on each side of every boundary, worked out by the rules and by the table.
+import big { Integer }
+import ./bands { Band }
+import ./collapse { collapse }
+import ./formula { Formula }
+import ./fraction { Fraction }
+import ./rules { Rule, amounts }
+import ./span { Span }
+import ./tax_table { TaxTable }
+
+// `amounts` has the amount that each rule gives, and `formula` is the table's.
+pub data Example { income: Integer, amounts: List<Fraction>, formula: Formula }
+
+// The last income of one band, and the first of the next.
+pub data Boundary { below: Example, above: Example }
+
+pub fn at_boundaries(table: TaxTable, rules: [Rule]) -> List<Boundary> {
+  claim if succeeds { result.size == table.bands.size - 1 }
+  claim if succeeds {
+    every i, boundary in result { boundary.is_between(table.bands[i], table.bands[i + 1]) }
+  }
+
+  var boundaries = List<Boundary>()
+  for at in 1..table.bands.size {
+    invariant boundaries.size == at - 1
+    invariant every i, boundary in boundaries {
+      boundary.is_between(table.bands[i], table.bands[i + 1])
+    }
+
+    (lower, upper) = (table.bands[at - 1], table.bands[at])
+    below = example(rules, upper.span.first.sub_int(1), lower.formula)
+    above = example(rules, upper.span.first, upper.formula)
+    boundaries.push(Boundary { below, above })
+  }
+
+  boundaries
+}
+
+spec fn Boundary.is_between(self, lower: Band, upper: Band) -> Bool {
+  @below.income.value() + 1 == upper.span.first.value()
+    and @below.formula == lower.formula
+    and @above.income == upper.span.first
+    and @above.formula == upper.formula
+}
+
+fn example(rules: [Rule], income: Integer, formula: Formula) -> Example {
+  claim if succeeds { result.income == income and result.formula == formula }
+  claim if succeeds {
+    result.amounts.size == rules.size and every i, amount in result.amounts {
+      amount.value().equals(amounts(rules, income.value())[i])
+    }
+  }
+
+  var span = Span { first: income }
+  Example {
+    income,
+    amounts: collapse(rules, edit span).map(each_rule => each_rule.at(income)),
+    formula,
+  }
+}
