@@ -15,6 +15,9 @@ Income from       to  Tax
      82 342  177 106  income × 0.41 - 15 771.28
     177 107   and up  income × 0.45 - 22 855.52
 
+Sudden jumps in the tax
+  From an income of 17 139 to 17 140, the tax rises by 61, from 0 to 61.
+
 Worked examples at 17 139 and 17 140
   By the rules:  income       17 139      17 140
                  adults       1           1
@@ -91,6 +94,9 @@ Income from       to  Tax
     164 683  354 212  income × 0.41 - 31 542.56
     354 213   and up  income × 0.45 - 45 711.04
 
+Sudden jumps in the tax
+  From an income of 32 007 to 32 008, the tax rises by 61, from 0 to 61.
+
 Worked examples at 32 007 and 32 008
   By the rules:  income       32 007      32 008
                  adults       2           2
@@ -166,6 +172,9 @@ Income from       to  Tax
      69 572  164 682  income × 0.3 - 16 945.54
     164 683  354 212  income × 0.41 - 35 060.56
     354 213   and up  income × 0.45 - 49 229.04
+
+Sudden jumps in the tax
+  From an income of 43 301 to 43 302, the tax rises by 61, from 0 to 61.
 
 Worked examples at 43 301 and 43 302
   By the rules:  income       43 301      43 302

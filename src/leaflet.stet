@@ -1,8 +1,10 @@
 // Writes the leaflet, as plain text.
+import big { Integer }
 import unicode
 import ./collapse { NoFormula }
 import ./formula { Formula }
 import ./fraction { grouped }
+import ./jumps { find_jumps }
 import ./rounding { Rounding }
 import ./rulebook { Household, Rulebook }
 import ./rules { Rule }
@@ -40,7 +42,7 @@ fn instructions(rounding: Rounding) -> Text {
 fn household_section(book: Rulebook, household: Household, rounding: Rounding) -> Text {
   rules = book.rules_for(household)
   table = TaxTable.new(rules, rounding)
-  var parts: List<Text> = [heading(household.name, "-"), band_table(table)]
+  var parts: List<Text> = [heading(household.name, "-"), band_table(table), note_on_jumps(table)]
   for boundary in at_boundaries(table, rules) {
     parts.push(worked_examples(boundary, rules, rounding))
   }
@@ -80,6 +82,23 @@ fn formula_text(formula: Formula, income: Str) -> Text {
   }
 }
 
+fn note_on_jumps(table: TaxTable) -> Text {
+  lines = find_jumps(table).map(jump => {
+    change = jump.after.sub(jump.before)
+    "From an income of {grouped(jump.income)} to {grouped(jump.income.add_int(1))}, the tax "
+      + "{if change.negative { "drops" } else { "rises" }} by {money(change.abs(), table.rounding)}, "
+      + "from {money(jump.before, table.rounding)} to {money(jump.after, table.rounding)}."
+  })
+
+  note("Sudden jumps in the tax", lines)
+}
+
+fn note(title: Str, lines: [Text]) -> Text {
+  if lines.is_empty() { "{title}: none\n" } else { "{title}\n{indented(lines.join("\n"))}" }
+}
+
+fn money(coins: Integer, rounding: Rounding) -> Text { rounding.in_euros(coins).money() }
+
 fn worked_examples(boundary: Boundary, rules: [Rule], rounding: Rounding) -> Text {
   (below, above) = (boundary.below, boundary.above)
   var rows: List<List<Text>> = [
@@ -104,7 +123,7 @@ fn calculation(example: Example, rounding: Rounding) -> Text {
     "{formula_text(example.formula, income)} = {exact.money()}"
   }
 
-  "{working}, so the tax is {rounding.in_euros(rounding.coins(exact)).money()}"
+  "{working}, so the tax is {money(rounding.coins(exact), rounding)}"
 }
 
 fn indented(text: Str) -> Text { text.lines().map(line => "  {line}\n").join("") }

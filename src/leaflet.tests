@@ -29,3 +29,14 @@ test "a boundary is worked through on both sides" {
                      301 × 1/3 - 100 = 1/3, so the tax is 0
     """)
 }
+
+fn leaflet_for(tax: Str) -> Text { write(parse("household \"A\" tax = {tax}")) }
+
+test "the note on jumps gives their direction and size" {
+  expect leaflet_for("income / 2").contains("\nSudden jumps in the tax: none\n")
+  expect leaflet_for("if income = 7 then 1 500 else 2").contains("""
+    Sudden jumps in the tax
+      From an income of 6 to 7, the tax rises by 1 498, from 2 to 1 500.
+      From an income of 7 to 8, the tax drops by 1 498, from 1 500 to 2.
+    """)
+}

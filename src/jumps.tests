@@ -1,0 +1,20 @@
+import ./rulebook { parse }
+
+fn jumps_in(tax: Str, rounding: Rounding = Rounding {}) -> List<Text> {
+  table = TaxTable.new(parse("household \"A\" tax = {tax}").rules, rounding)
+  find_jumps(table).map(jump => "{jump.income}: {jump.before} to {jump.after}")
+}
+
+test jumps_in {
+  "30% * income"                                        => []
+  "max(0, 250% * (income - 100.3))"                     => []
+  "if income > 100 then 1 else 0"                       => ["100: 0 to 1"]
+  "if income < 100 then 50% * income else 10% * income" => ["99: 50 to 10"]
+  "if income = 7 then 5 else 0"                         => ["6: 0 to 5", "7: 5 to 0"]
+}
+
+test "a step that rounding hides isn't a jump" {
+  tax = "if income > 100 then 0.25 else 0"
+  expect jumps_in(tax).is_empty()
+  expect jumps_in(tax, Rounding { coin: :cent }) == ["100: 0 to 25"]
+}
