@@ -1,6 +1,6 @@
 // An amount that takes one multiplication and one subtraction to work out from the income.
 import big { Integer }
-import ./fraction { Fraction, cancel, common_factor, is_positive }
+import ./fraction { Fraction, cancel, common_factor, floor_quotient, is_positive }
 import ./ratio { Ratio, whole }
 import ./span { Span }
 
@@ -11,6 +11,8 @@ pub data Formula { slope: Integer, offset: Integer, denominator: Integer }
 pub spec fn Formula.value_at(self, income: Int) -> Ratio {
   Ratio { top: @slope.value() * income + @offset.value(), bottom: @denominator.value() }
 }
+
+pub spec fn Formula.floor_at(self, income: Int) -> Int { @value_at(income).floor() }
 
 pub fn Formula.fixed(amount: Fraction) -> Formula {
   claim every income: Integer { result.value_at(income.value()) == amount.value() }
@@ -175,13 +177,4 @@ fn product_stays_below(slope: Integer, gap: Integer, edit span: Span) -> Bool {
   if is_below and is_positive(slope) { span.end_by(floor_quotient(gap.sub_int(1), slope)) }
   if not is_below and slope.negative { span.end_by(floor_quotient(gap.neg(), slope.neg())) }
   is_below
-}
-
-pub fn floor_quotient(dividend: Integer, divisor: Integer) -> Integer {
-  require is_positive(divisor)
-  claim result.value() * divisor.value()
-    <= dividend.value()
-    < (result.value() + 1) * divisor.value()
-
-  (dividend.div_rem_floor(divisor) else panic("the divisor is positive")).quotient
 }

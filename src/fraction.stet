@@ -31,6 +31,21 @@ pub fn Fraction.is_below(self, other: Fraction) -> Bool {
   @numerator.mul(other.denominator).compare(other.numerator.mul(@denominator)) < 0
 }
 
+pub fn Fraction.floor(self) -> Integer {
+  claim result.value() == @value().floor()
+
+  floor_quotient(@numerator, @denominator)
+}
+
+pub fn floor_quotient(dividend: Integer, divisor: Integer) -> Integer {
+  require is_positive(divisor)
+  claim result.value() * divisor.value()
+    <= dividend.value()
+    < (result.value() + 1) * divisor.value()
+
+  (dividend.div_rem_floor(divisor) else panic("the divisor is positive")).quotient
+}
+
 // Returns the greatest common divisor, which is never negative.
 pub fn common_factor(a: Integer, b: Integer) -> Integer {
   a.magnitude.gcd(b.magnitude).to_integer()

@@ -1,9 +1,10 @@
 // The one rounding that's applied, to the final tax. A *coin* is the euro or cent that it rounds
 // to.
 import big { Integer }
-import ./formula { floor_quotient }
-import ./fraction { Fraction }
+import ./formula { Formula }
+import ./fraction { Fraction, floor_quotient }
 import ./ratio { Ratio, equals_have_one_floor, whole }
+import ./span { AnyIncome }
 
 pub data Rounding { direction: Direction = :nearest, coin: Coin = :euro }
 
@@ -43,6 +44,36 @@ pub fn Rounding.coins(self, amount: Fraction) -> Integer {
 
   doubled = amount.numerator.mul_int(2 * @coin.per_euro)
   floor_quotient(doubled.add(@bias(amount.denominator)), amount.denominator.mul_int(2))
+}
+
+// How many coins of an income are left after this tax is rounded and paid.
+pub spec fn Rounding.left(self, income: Int, tax: Ratio) -> Int {
+  income * @coin.per_euro - @rounded(tax)
+}
+
+pub fn Rounding.coins_left(self, income: Integer, tax: Formula) -> Integer {
+  claim result.value() == @left(income.value(), tax.value_at(income.value()))
+
+  income.mul_int(@coin.per_euro).sub(@coins(tax.at(income)))
+}
+
+// Returns a formula that, rounded down, gives the coins that are left after this tax.
+pub fn Rounding.left_after(self, tax: Formula) -> Formula {
+  claim every income: AnyIncome {
+    result.floor_at(income.euros) == @left(income.euros, tax.value_at(income.euros))
+  } by {
+    cases @direction
+    cases @coin
+  }
+
+  // Taking off n / d rounded down is the same as adding (d - 1 - n) / d rounded down.
+  denominator = tax.denominator.mul_int(2)
+  scale = 2 * @coin.per_euro
+  Formula {
+    slope: tax.denominator.sub(tax.slope).mul_int(scale),
+    offset: denominator.sub_int(1).sub(tax.offset.mul_int(scale).add(@bias(tax.denominator))),
+    denominator,
+  }
 }
 
 // What to add to a numerator over twice this denominator, so that rounding down gives this

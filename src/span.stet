@@ -3,6 +3,9 @@ import big { Integer }
 // The whole incomes from `first` to `last`, including both. With no `last`, they go on forever.
 pub data Span { first: Integer, last: Integer? = none }
 
+// For a claim that's used at an income which the code never works out, such as the next one up.
+pub spec data AnyIncome { euros: Int }
+
 pub spec fn Span.has(self, income: Int) -> Bool {
   @first.value() <= income and not (@last is some(last) and last.value() < income)
 }
