@@ -18,6 +18,10 @@ Income from       to  Tax
 Sudden jumps in the tax
   From an income of 17 139 to 17 140, the tax rises by 61, from 0 to 61.
 
+Where earning more leaves less
+  From an income of 17 139 to 17 140, what's left falls from 17 139 to 17 079.
+    It takes an income of 17 211 to make up for that.
+
 Worked examples at 17 139 and 17 140
   By the rules:  income       17 139      17 140
                  adults       1           1
@@ -97,6 +101,10 @@ Income from       to  Tax
 Sudden jumps in the tax
   From an income of 32 007 to 32 008, the tax rises by 61, from 0 to 61.
 
+Where earning more leaves less
+  From an income of 32 007 to 32 008, what's left falls from 32 007 to 31 947.
+    It takes an income of 32 079 to make up for that.
+
 Worked examples at 32 007 and 32 008
   By the rules:  income       32 007      32 008
                  adults       2           2
@@ -175,6 +183,10 @@ Income from       to  Tax
 
 Sudden jumps in the tax
   From an income of 43 301 to 43 302, the tax rises by 61, from 0 to 61.
+
+Where earning more leaves less
+  From an income of 43 301 to 43 302, what's left falls from 43 301 to 43 241.
+    It takes an income of 43 373 to make up for that.
 
 Worked examples at 43 301 and 43 302
   By the rules:  income       43 301      43 302

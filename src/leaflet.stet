@@ -3,11 +3,14 @@ import big { Integer }
 import unicode
 import ./collapse { NoFormula }
 import ./formula { Formula }
-import ./fraction { grouped }
+import ./fraction { Fraction, grouped }
 import ./jumps { find_jumps }
+import ./losses { find_losses }
+import ./recovery { recovery_from }
 import ./rounding { Rounding }
 import ./rulebook { Household, Rulebook }
 import ./rules { Rule }
+import ./span { Span }
 import ./tax_table { TaxTable }
 import ./worked_examples { Boundary, Example, at_boundaries }
 
@@ -42,7 +45,12 @@ fn instructions(rounding: Rounding) -> Text {
 fn household_section(book: Rulebook, household: Household, rounding: Rounding) -> Text {
   rules = book.rules_for(household)
   table = TaxTable.new(rules, rounding)
-  var parts: List<Text> = [heading(household.name, "-"), band_table(table), note_on_jumps(table)]
+  var parts: List<Text> = [
+    heading(household.name, "-"),
+    band_table(table),
+    note_on_jumps(table),
+    note_on_losses(table),
+  ]
   for boundary in at_boundaries(table, rules) {
     parts.push(worked_examples(boundary, rules, rounding))
   }
@@ -91,6 +99,33 @@ fn note_on_jumps(table: TaxTable) -> Text {
   })
 
   note("Sudden jumps in the tax", lines)
+}
+
+fn note_on_losses(table: TaxTable) -> Text {
+  lines =
+    find_losses(table).map(span => "{loss_text(table, span)}\n  {recovery_text(table, span.first)}")
+  note("Where earning more leaves less", lines)
+}
+
+fn loss_text(table: TaxTable, span: Span) -> Text {
+  start = "From an income of {grouped(span.first)}"
+  before = money(table.left(span.first), table.rounding)
+  rate = table.band_for(span.first).formula.rate()
+  cause = "each extra euro is taxed at {Fraction { ..rate, numerator: rate.numerator.mul_int(100) }.text()}%"
+  last = span.last else return "{start} up, {cause}, and what's left keeps falling from {before}."
+
+  end = last.add_int(1)
+  fall = "what's left falls from {before} to {money(table.left(end), table.rounding)}"
+  if span.is_one_income() {
+    "{start} to {grouped(end)}, {fall}."
+  } else {
+    "{start} to {grouped(end)}, {cause}, and {fall}."
+  }
+}
+
+fn recovery_text(table: TaxTable, income: Integer) -> Text {
+  recovery = recovery_from(table, income) else return "No higher income makes up for that."
+  "It takes an income of {grouped(recovery)} to make up for that."
 }
 
 fn note(title: Str, lines: [Text]) -> Text {

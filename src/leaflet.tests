@@ -40,3 +40,21 @@ test "the note on jumps gives their direction and size" {
       From an income of 7 to 8, the tax drops by 1 498, from 1 500 to 2.
     """)
 }
+
+test "the note on losses has single points, stretches and endless stretches" {
+  expect leaflet_for("income").contains("\nWhere earning more leaves less: none\n")
+  tax = "(if income > 100 then 30 else 0) + 150% * (min(max(income, 200), 300) - 200) + 2 * max(0, income - 1 000)"
+  expect leaflet_for(tax).contains("""
+    Where earning more leaves less
+      From an income of 100 to 101, what's left falls from 100 to 71.
+        It takes an income of 130 to make up for that.
+      From an income of 200 to 201, what's left falls from 170 to 169.
+        It takes an income of 350 to make up for that.
+      From an income of 202 to 299, each extra euro is taxed at 150%, and what's left falls from 169 to 120.
+        It takes an income of 349 to make up for that.
+      From an income of 1 000 to 1 001, what's left falls from 820 to 819.
+        No higher income makes up for that.
+      From an income of 1 001 up, each extra euro is taxed at 200%, and what's left keeps falling from 819.
+        No higher income makes up for that.
+    """)
+}

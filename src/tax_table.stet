@@ -39,6 +39,13 @@ pub fn TaxTable.tax(self, income: Integer) -> Integer {
   @rounding.coins(@band_for(income).formula.at(income))
 }
 
+// What's left of the income after tax, in coins.
+pub fn TaxTable.left(self, income: Integer) -> Integer {
+  require not income.negative
+
+  @rounding.coins_left(income, @band_for(income).formula)
+}
+
 // For any whole income, the table gives exactly the same tax as the original rules, with rounding
 // applied once at the end.
 pub proof fn table_matches_rules(rules: [Rule], rounding: Rounding, income: Integer) {

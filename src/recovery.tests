@@ -1,0 +1,20 @@
+import ./rounding { Rounding }
+import ./rulebook { parse }
+
+fn recovery_from_100(tax: Str) -> Int? {
+  table = TaxTable.new(
+    parse("household \"A\" tax = if income <= 100 then 0 else {tax}").rules,
+    Rounding {},
+  )
+  recovery_from(table, Integer.from_int(100))?.to_int()
+}
+
+test recovery_from_100 {
+  "50"                              => 150
+  "50% * income"                    => 200
+  "49.4"                            => 149
+  "if income < 120 then 50 else 0"  => 120
+  "if income < 150 then 50 else 60" => 160
+  "income"                          => none
+  "2 * income"                      => none
+}
