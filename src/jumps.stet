@@ -1,6 +1,5 @@
 // Finds the sudden jumps in the tax owed.
 import big { Integer }
-import ./bands { Band }
 import ./rounding { Rounding }
 import ./tax_table { TaxTable }
 
@@ -8,7 +7,7 @@ import ./tax_table { TaxTable }
 pub data Jump { income: Integer, before: Integer, after: Integer }
 
 // Inside a band, one more euro changes the tax by the band's rate, rounded either down or up. A
-// jump is a change at a boundary that's outside the range of those changes for the two bands.
+// jump is a rise or a drop at a boundary that's steeper than that, for the bands on both sides.
 pub fn find_jumps(table: TaxTable) -> List<Jump> {
   down = Rounding { ..table.rounding, direction: :down }
   up = Rounding { ..table.rounding, direction: :up }
@@ -19,10 +18,11 @@ pub fn find_jumps(table: TaxTable) -> List<Jump> {
     (before, after) = (table.tax(income), table.tax(next))
     change = after.sub(before)
     sides = table.bands[at - 1..at + 1]
-    if sides.all(band => change.compare(down.coins(band.formula.rate())) < 0)
-        or sides.all(band => change.compare(up.coins(band.formula.rate())) > 0) {
-      jumps.push(Jump { income, before, after })
-    }
+    is_rise =
+      change.sign() > 0 and sides.all(band => change.compare(up.coins(band.formula.rate())) > 0)
+    is_drop =
+      change.sign() < 0 and sides.all(band => change.compare(down.coins(band.formula.rate())) < 0)
+    if is_rise or is_drop { jumps.push(Jump { income, before, after }) }
   }
 
   jumps

@@ -18,3 +18,7 @@ test "a step that rounding hides isn't a jump" {
   expect jumps_in(tax).is_empty()
   expect jumps_in(tax, Rounding { coin: :cent }) == ["100: 0 to 25"]
 }
+
+test "a pause between two steep bands isn't a jump" {
+  expect jumps_in("if income <= 31 then 3.5 * income + 19.95 else 5 * income - 31.8").is_empty()
+}

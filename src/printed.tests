@@ -96,7 +96,7 @@ test "each boundary's examples have the model's tax" (seed: u64) {
   }
 }
 
-test "a change in tax is noted exactly when the rates on either side can't explain it" (seed: u64) {
+test "a change in tax is noted exactly when it's steeper than the rates on both sides" (seed: u64) {
   sample = make_sample(seed)
   printed = leaflet_of(sample)
   rows = rows_in(printed)
@@ -104,8 +104,9 @@ test "a change in tax is noted exactly when the rates on either side can't expla
   for income in 0..income_count - 1 {
     change = sample.owed[income + 1].minus(sample.owed[income])
     sides = rows.filter(row => row.first - 1 <= income <= (row.last else income))
-    is_rise = sides.all(row => not change.is_below(row.rate().plus(sample.coin)))
-    is_drop = sides.all(row => not row.rate().minus(sample.coin).is_below(change))
+    is_rise = change.top > 0 and sides.all(row => not change.is_below(row.rate().plus(sample.coin)))
+    is_drop =
+      change.top < 0 and sides.all(row => not row.rate().minus(sample.coin).is_below(change))
     start = "From an income of {income} to {income + 1}, the tax"
     expect note.contains("{start} rises") == is_rise and note.contains("{start} drops") == is_drop
   }
