@@ -1,5 +1,5 @@
 import ./fraction { Fraction }
-import ./rules { Expression }
+import ./rules { Condition, Expression }
 
 fn number(whole: Int) -> Expression { :number(Fraction.whole(Integer.from_int(whole))) }
 
@@ -24,11 +24,12 @@ test "a tie at the first income doesn't get a band of its own" {
 test "a threshold that changes nothing is merged away" {
   doubled = Expression.operation(:times, :income, number(2))
   added = Expression.operation(:plus, :income, :income)
-  expect bands_of(:choice(:below(:income, number(50)), doubled, added)) == ["from 0: 2 x - 0"]
+  expect bands_of(:choice(:comparison(:below, :income, number(50)), doubled, added))
+    == ["from 0: 2 x - 0"]
 }
 
 test "a band can be one income wide" {
-  is_seven = rules.Condition.both(:below(number(6), :income), :below(:income, number(8)))
+  is_seven = Condition.comparison(:equal, :income, number(7))
   expect bands_of(:choice(is_seven, number(5), number(0)))
     == ["from 0: 0 x - 0", "from 7: 0 x - -5", "from 8: 0 x - 0"]
 }

@@ -6,7 +6,7 @@
 import big { Integer }
 import ./formula { Formula }
 import ./ratio { Ratio, equal_operands, equals_is_transitive }
-import ./rules { Bracket, Condition, Expression, Operator, Rule, amounts, bracket_tax }
+import ./rules { Bracket, Condition, Expression, Operator, Relation, Rule, amounts, bracket_tax }
 import ./span { Span }
 
 pub table Obstacle | message: Str {
@@ -124,24 +124,44 @@ fn Above.decide(self, condition: Condition, edit span: Span) -> Bool {
   }
 
   match condition {
-    :below(left, right) => {
+    :comparison(relation, left, right) => {
       left_formula = @formula_for(left, edit span)
       right_formula = @formula_for(right, edit span)
-      is_below = left_formula.stays_below(right_formula, edit span)
+      holds = compare(relation, left_formula, right_formula, edit span)
       prove every income: Integer {
         x = income.value()
-        if span.has(x) { is_below == @value_of(left, x).is_below(@value_of(right, x)) }
+        if span.has(x) {
+          holds == relation.holds(@value_of(left, x), @value_of(right, x))
+        }
       } by {
         x = income.value()
         (a, b) = (left_formula.value_at(x), right_formula.value_at(x))
         equal_operands(a, b, @value_of(left, x), @value_of(right, x))
+        equal_operands(b, a, @value_of(right, x), @value_of(left, x))
       }
 
-      is_below
+      holds
     }
-    :opposite(inner) => not @decide(inner, edit span)
     :both(first, second) => @decide(first, edit span) and @decide(second, edit span)
     :either(first, second) => @decide(first, edit span) or @decide(second, edit span)
+  }
+}
+
+fn compare(relation: Relation, left: Formula, right: Formula, edit span: Span) -> Bool {
+  claim span.is_start_of(old span)
+  claim every income: Integer {
+    x = income.value()
+    if span.has(x) {
+      result == relation.holds(left.value_at(x), right.value_at(x))
+    }
+  }
+
+  match relation {
+    :below => left.stays_below(right, edit span)
+    :at_most => not right.stays_below(left, edit span)
+    :equal => not left.stays_below(right, edit span) and not right.stays_below(left, edit span)
+    :at_least => not left.stays_below(right, edit span)
+    :above => right.stays_below(left, edit span)
   }
 }
 

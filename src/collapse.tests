@@ -28,7 +28,9 @@ test "brackets are stretched by the household's shares" {
 
 test "only the branch that's taken has to have a formula" {
   square = Expression.operation(:times, :income, :income)
-  rules: List<Expression> = [:choice(:below(:income, :number(number(50))), :income, square)]
+  rules: List<Expression> = [
+    :choice(:comparison(:below, :income, :number(number(50))), :income, square),
+  ]
   expect collapsed(rules, 0) == ("1 x - 0", 49)
   expect collapsed(rules, 50) fails NoFormula { obstacle: :varying_product, .. }
 }

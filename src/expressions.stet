@@ -2,7 +2,7 @@
 import big { Integer }
 import scan { Scanner }
 import ./fraction { Fraction }
-import ./rules { Bracket, Condition, Expression, Operator }
+import ./rules { Bracket, Condition, Expression, Operator, Relation }
 import ./tokens { eat_word, expect_word, is_at_number, peek_word, read_number }
 
 // What each name that has been defined so far stands for.
@@ -111,18 +111,15 @@ fn read_conjunction(edit input: Scanner, names: Names) -> Condition {
 
 fn read_comparison(edit input: Scanner, names: Names) -> Condition {
   left = read_expression(edit input, names)
-  if input.eat_token("<=") {
-    return :opposite(:below(read_expression(edit input, names), left))
-  }
+  relation = read_relation(edit input)
+  :comparison(relation, left, read_expression(edit input, names))
+}
 
-  if input.eat_token(">=") {
-    return :opposite(:below(left, read_expression(edit input, names)))
-  }
-
-  if input.eat_token("<") { return :below(left, read_expression(edit input, names)) }
-  if input.eat_token(">") { return :below(read_expression(edit input, names), left) }
-  if not input.eat_token("=") { fail input.error("expected <, <=, =, >= or >") }
-
-  right = read_expression(edit input, names)
-  :opposite(:either(:below(left, right), :below(right, left)))
+fn read_relation(edit input: Scanner) -> Relation {
+  if input.eat_token("<=") { return :at_most }
+  if input.eat_token(">=") { return :at_least }
+  if input.eat_token("<") { return :below }
+  if input.eat_token(">") { return :above }
+  if input.eat_token("=") { return :equal }
+  fail input.error("expected <, <=, =, >= or >")
 }

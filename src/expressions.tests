@@ -34,3 +34,7 @@ test "a malformed expression is refused" {
 }
 
 test "endless nesting is refused" { expect value_at_ten("(".repeat(100_000)) fails TooDeep {} }
+
+test "nested tests for equality don't double in size" {
+  expect value_at_ten("if (".repeat(60) + "income" + ") = 10 then 10 else 0".repeat(60)) == "10"
+}

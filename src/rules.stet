@@ -22,10 +22,11 @@ pub type Operator = plus | minus | times | over | min | max
 pub data Bracket { threshold: Fraction, rate: Fraction }
 
 pub type Condition =
-  | below(Expression, Expression)
-  | opposite(Condition)
+  | comparison(Relation, Expression, Expression)
   | both(Condition, Condition)
   | either(Condition, Condition)
+
+pub type Relation = below | at_most | equal | at_least | above
 
 // The tax on this income, before it's rounded.
 pub spec fn exact_tax(rules: [Rule], income: Int) -> Ratio {
@@ -79,10 +80,20 @@ pub spec fn bracket_tax(brackets: [Bracket], amount: Ratio) -> Ratio {
 
 pub spec fn Condition.holds(self, above: [Ratio], income: Int) -> Bool {
   match self {
-    :below(left, right) => left.value(above, income).is_below(right.value(above, income))
-    :opposite(condition) => not condition.holds(above, income)
+    :comparison(relation, left, right) =>
+      relation.holds(left.value(above, income), right.value(above, income))
     :both(first, second) => first.holds(above, income) and second.holds(above, income)
     :either(first, second) => first.holds(above, income) or second.holds(above, income)
+  }
+}
+
+pub spec fn Relation.holds(self, left: Ratio, right: Ratio) -> Bool {
+  match self {
+    :below => left.is_below(right)
+    :at_most => not right.is_below(left)
+    :equal => not left.is_below(right) and not right.is_below(left)
+    :at_least => not left.is_below(right)
+    :above => right.is_below(left)
   }
 }
 
