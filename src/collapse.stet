@@ -12,8 +12,12 @@ import ./span { Span }
 pub table Obstacle | message: Str {
   varying_product  | "multiplies two amounts that both vary with the income, so it has no table"
   varying_divisor  | "divides by an amount that varies with the income, so it has no table"
+  too_long         | "is too long, so split it into several rules"
   zero_divisor     | "divides by zero"
 }
+
+// Each operation in a chain such as `a + b + c` takes a level of the stack.
+const max_chain = 4_096
 
 // The rule on this line can't be collapsed at this income.
 pub data NoFormula { rule: Text, line: Int, income: Integer, obstacle: Obstacle }
@@ -39,7 +43,12 @@ pub fn collapse(rules: [Rule], edit span: Span) -> List<Formula> {
     invariant span.is_start_of(old span) and follow_rules(formulas, rules[..at], span)
 
     above = Above { rules: rules[..at], formulas }
-    formula = above.formula_for(rule.expression, edit span) catch obstacle {
+    formula = above.formula_for(rule.expression, edit span) catch failure {
+      obstacle = match failure {
+        Obstacle(found) => found
+        TooDeep(_) => :too_long
+      }
+
       fail NoFormula { rule: rule.name, line: rule.line, income: span.first, obstacle }
     }
 
@@ -57,6 +66,8 @@ spec fn Above.value_of(self, expression: Expression, income: Int) -> Ratio {
 }
 
 fn Above.formula_for(self, expression: Expression, edit span: Span) -> Formula {
+  max_depth max_chain
+
   proved require follow_rules(@formulas, @rules, span)
   claim if succeeds { span.is_start_of(old span) }
   claim if succeeds {
@@ -114,6 +125,8 @@ fn Above.formula_for(self, expression: Expression, edit span: Span) -> Formula {
 }
 
 fn Above.decide(self, condition: Condition, edit span: Span) -> Bool {
+  max_depth max_chain
+
   proved require follow_rules(@formulas, @rules, span)
   claim if succeeds { span.is_start_of(old span) }
   claim if succeeds {

@@ -1,0 +1,41 @@
+#!/bin/sh
+# Runs rules that are far larger than any real tax through the built program, $PROGRAM.
+set -eu
+
+# 1 000 brackets, whose rates alternate. Each gives a band, and the tax-free start gives one more.
+{
+  echo 'household "A": shares = 2.5 brackets scale'
+  seq 1000 | awk '{ print ($1 % 2 ? "10%" : "20%"), "above", $1 * 100 }'
+  echo 'tax = shares * scale(income / shares)'
+} | "$PROGRAM" - > out
+test "$(grep -c '^Worked examples' out)" = 1000
+grep -qF '250 001   and up  income × 0.2 - 12 550' out
+
+# 5 000 households, each with one point where earning more leaves less.
+{
+  seq 5000 | awk '{ print "household \"" $1 "\": limit =", $1 }'
+  echo 'tax = if income > limit then 61 else 0'
+} | "$PROGRAM" - > out
+test "$(grep -c "what's left falls" out)" = 5000
+
+# Numbers that no machine word could hold.
+echo 'household "A" tax = max(0, income / 3 - 1 000 000 000 000 000 000 000 000 000 000 000 000 000)' |
+  "$PROGRAM" - > out
+grep -qF '3 000 000 000 000 000 000 000 000 000 000 000 000 001  ' out
+
+# One rule with a chain of $1 conditions, and another of $1 additions.
+long_rule() {
+  echo 'household "A" tax = if 0 < 1'
+  seq "$1" | sed 's/.*/and 0 < 1/'
+  echo 'then 0'
+  seq "$1" | sed 's/.*/+ 1/'
+  echo 'else 0'
+}
+
+long_rule 4000 | "$PROGRAM" - > out
+grep -qF 'and up  4 000' out
+
+code=0
+long_rule 500000 | "$PROGRAM" - > out 2> err || code=$?
+test "$code" = 1
+grep -qF 'is too long' err
