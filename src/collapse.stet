@@ -192,12 +192,28 @@ fn apply(operator: Operator, left: Formula, right: Formula, edit span: Span) -> 
   match operator {
     :plus => left.plus(right)
     :minus => left.minus(right)
-    :times => left.times(right) else fail Obstacle.varying_product
-    :over => left.over(right)
-      else fail if right.is_fixed() { Obstacle.zero_divisor } else { Obstacle.varying_divisor }
+    :times =>
+      left.times(right) else left.times(pinned(right, span)) else fail Obstacle.varying_product
+    :over => {
+      divisor = pinned(right, span)
+      left.over(divisor)
+        else fail if divisor.is_fixed() { Obstacle.zero_divisor } else { Obstacle.varying_divisor }
+    }
     :min => if left.stays_below(right, edit span) { left } else { right }
     :max => if left.stays_below(right, edit span) { right } else { left }
   }
+}
+
+// No amount varies over a single income. That matters for a switch such as
+// `min(1, max(0, income - 100))`, which has a sloping formula at the one income where it ties.
+fn pinned(amount: Formula, span: Span) -> Formula {
+  claim every income: Integer {
+    if span.has(income.value()) {
+      result.value_at(income.value()) == amount.value_at(income.value())
+    }
+  }
+
+  if span.is_one_income() { Formula.fixed(amount.at(span.first)) } else { amount }
 }
 
 fn apply_brackets(brackets: [Bracket], amount: Formula, edit span: Span) -> Formula {

@@ -58,3 +58,12 @@ test "the note on losses has single points, stretches and endless stretches" {
         No higher income makes up for that.
     """)
 }
+
+test "a switch made of min and max isn't mistaken for a curve" {
+  switch = "min(1, max(0, income - 100))"
+  expect leaflet_for("{switch} * income / (1 + {switch})").contains("""
+    Income from      to  Tax
+              0     100  0
+            101  and up  income × 0.5
+    """)
+}
