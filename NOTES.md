@@ -16,3 +16,22 @@
 5. If earning one more euro leaves me with less, the leaflet says so, and it raises no false alarm.
 6. Every boundary has a worked example on each side of it.
 7. Rules that can't be made into an exact table give an error, and no leaflet.
+
+## Other rules that a user would notice
+- An income is a whole number of euros, from 0 up. There's no highest one.
+- A figure whose decimals never end is printed as a fraction, such as `income × 1/3 - 100/3`.
+- A formula with a negative deduction or rate is printed as `income × 0.1 + 50` or
+  `500 - income × 0.1`, and one with no rate is just an amount.
+- An income at which two neighboring formulas agree goes in the lower band, unless that would leave
+  a band of just that income.
+- Rounding up is toward more tax and rounding down is toward less, even for a refund.
+- Jumps and losses are judged on the rounded tax, since that's what is paid.
+- A sudden jump is a rise or a drop in tax at a boundary that's steeper than one euro could cause in
+  either of its two bands.
+- Earning one more euro and being left with the same isn't a loss.
+- Losses inside a band whose rate is over 100% are reported as one stretch, from the first to the
+  last. Rounding can leave some euros in it level. A loss across a boundary has its own line.
+- Every rule is worked out for every household and income, even if the tax doesn't use it there. So
+  a test such as `if children > 0` has to be in the same rule as the division that it protects.
+- A rule that nests 1 000 levels deep, or chains about 4 000 operations, is refused, since it could
+  overflow the stack. Splitting it into several rules lifts that limit.

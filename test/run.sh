@@ -33,3 +33,10 @@ expect_text err 'no such file or folder'
 
 expect_exit 0 "$PROGRAM" --help
 expect_text out usage
+
+if [ -w /dev/full ]; then
+  code=0
+  "$PROGRAM" income-tax.rules > /dev/full 2> err || code=$?
+  test "$code" = 3
+  expect_text err 'the leaflet is incomplete'
+fi
