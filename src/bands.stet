@@ -52,6 +52,8 @@ pub fn tabulate(rules: [Rule]) -> List<Band> {
   while bands[bands.size - 1].span.last is some(last) {
     invariant are_consecutive(bands)
     invariant every band in bands { band.is_exact(rules) }
+
+    // A band is only pushed where the formula changes, and extending one keeps its first amount.
     invariant every i in 1..bands.size { bands[i].departs_from(bands[i - 1]) }
 
     top = bands.size - 1

@@ -40,6 +40,7 @@ pub fn collapse(rules: [Rule], edit span: Span) -> List<Formula> {
 
   var formulas = List<Formula>()
   for at, rule in rules {
+    // The span only ever shrinks, so the formulas that are already made go on holding.
     invariant span.is_start_of(old span) and follow_rules(formulas, rules[..at], span)
 
     above = Above { rules: rules[..at], formulas }
@@ -92,7 +93,6 @@ fn Above.formula_for(self, expression: Expression, edit span: Span) -> Formula {
         x = income.value()
         (a, b) = (left_formula.value_at(x), right_formula.value_at(x))
         applied_to_equals(operator, a, b, @value_of(left, x), @value_of(right, x))
-        equals_is_transitive(formula.value_at(x), operator.applied(a, b), @value_of(expression, x))
       }
 
       formula
@@ -107,11 +107,6 @@ fn Above.formula_for(self, expression: Expression, edit span: Span) -> Formula {
         x = income.value()
         a = amount_formula.value_at(x)
         bracket_tax_of_equals(brackets, a, @value_of(amount, x))
-        equals_is_transitive(
-          formula.value_at(x),
-          bracket_tax(brackets, a),
-          @value_of(expression, x),
-        )
       }
 
       formula
@@ -146,11 +141,6 @@ fn Above.decide(self, condition: Condition, edit span: Span) -> Bool {
         if span.has(x) {
           holds == relation.holds(@value_of(left, x), @value_of(right, x))
         }
-      } by {
-        x = income.value()
-        (a, b) = (left_formula.value_at(x), right_formula.value_at(x))
-        equal_operands(a, b, @value_of(left, x), @value_of(right, x))
-        equal_operands(b, a, @value_of(right, x), @value_of(left, x))
       }
 
       holds
@@ -288,7 +278,6 @@ proof fn bracket_tax_of_equals(brackets: [Bracket], a: Ratio, same_a: Ratio) {
     bracket_tax_of_equals(lower, a, same_a)
     bracket_tax_of_equals(lower, threshold, threshold)
     equal_operands(threshold, a, threshold, same_a)
-    equal_operands(a, threshold, same_a, threshold)
     equal_operands(a.minus(threshold), rate, same_a.minus(threshold), rate)
     lower_tax = bracket_tax(lower, threshold)
     equal_operands(

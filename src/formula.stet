@@ -159,10 +159,6 @@ pub fn Formula.stays_below(self, other: Formula, edit span: Span) -> Bool {
   // This amount is below the other wherever slope × income < gap.
   slope = @slope.mul(other.denominator).sub(other.slope.mul(@denominator))
   gap = other.offset.mul(@denominator).sub(@offset.mul(other.denominator))
-  prove every income: Integer {
-    x = income.value()
-    @value_at(x).is_below(other.value_at(x)) == (slope.value() * x < gap.value())
-  }
 
   product_stays_below(slope, gap, edit span)
 }

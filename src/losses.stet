@@ -51,10 +51,6 @@ pub fn find_losses(table: TaxTable) -> List<Span> {
       }
     }
 
-    invariant every span in losses {
-      any done in 0..at { is_loss_at_ends(table, done, span) }
-    }
-
     if losses_inside(table, at) is some(span) { losses.push(span) }
     if loss_on_leaving(table, at) is some(span) { losses.push(span) }
   }

@@ -32,10 +32,7 @@ pub spec fn Rounding.rounded(self, amount: Ratio) -> Int {
 
 // Rounds an amount in euros to a whole number of coins.
 pub fn Rounding.coins(self, amount: Fraction) -> Integer {
-  claim result.value() == @rounded(amount.value()) by {
-    cases @direction
-    cases @coin
-  }
+  claim result.value() == @rounded(amount.value())
 
   // Rounding never moves the tax by as much as one coin.
   claim -amount.denominator.value()
@@ -61,9 +58,6 @@ pub fn Rounding.coins_left(self, income: Integer, tax: Formula) -> Integer {
 pub fn Rounding.left_after(self, tax: Formula) -> Formula {
   claim every income: AnyIncome {
     result.floor_at(income.euros) == @left(income.euros, tax.value_at(income.euros))
-  } by {
-    cases @direction
-    cases @coin
   }
 
   // Taking off n / d rounded down is the same as adding (d - 1 - n) / d rounded down.

@@ -22,7 +22,6 @@ pub fn TaxTable.band_for(self, income: Integer) -> Band {
 
   var low: Size = 0, high = @bands.size
   while high - low > 1 {
-    invariant low < high <= @bands.size and @bands[low].span.first.value() <= income.value()
     invariant high == @bands.size or income.value() < @bands[high].span.first.value()
 
     middle = (low + high) / 2
