@@ -60,8 +60,8 @@ have no table, 2 for a wrong command line or an unreadable file, and 3 if the ou
   tighter. For any other grouping, nest the `if`s.
 - **Numbers** are written `11294`, `11 294`, `2.5` or `45.25%`. A decimal comma is refused.
 
-A rule that multiplies two amounts that both vary with the income, or divides by one, has no such
-table. It's refused, with its line, the household and the income.
+A rule that multiplies two amounts that both vary with the income, or divides by such an amount,
+makes a curve. It's refused, with its line, the household and the income.
 
 ## What's proved
 These hold for any rules that have been read and accepted, and for whole incomes of any size:
@@ -77,7 +77,7 @@ What the rules mean is defined in src/rules.stet, and rounding in src/rounding.s
 
 ## What's only tested
 - Reading the rules file, and writing the results as text, with every figure unrounded.
-- That rules which have a table are accepted, and that the program finishes.
+- That valid rules are accepted, and that the program finishes.
 - Which boundaries are sudden jumps, and the income that makes up for a loss.
 - That what's left never rises inside a reported stretch.
 
