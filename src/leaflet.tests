@@ -15,6 +15,20 @@ test formula_for {
   "-income / 10 - 5"        => "income × -0.1 - 5"
 }
 
+fn rounding_told(setting: Str) -> Text {
+  write(parse("{setting} household \"A\" tax = income")).lines()[4]
+}
+
+test rounding_told {
+  ""                          => "Then round the result to the nearest euro. A half goes up."
+  "round to the nearest euro" => "Then round the result to the nearest euro. A half goes up."
+  "round to the nearest cent" => "Then round the result to the nearest cent. A half goes up."
+  "round down to the euro"    => "Then round the result down to the euro."
+  "round down to the cent"    => "Then round the result down to the cent."
+  "round up to the euro"      => "Then round the result up to the euro."
+  "round up to the cent"      => "Then round the result up to the cent."
+}
+
 test "a boundary is worked through on both sides" {
   book = parse(
     "household \"A\": shares = 3  each_share = income / shares  tax = max(0, each_share - 100)"

@@ -56,6 +56,20 @@ fn rows_in(printed: Str) -> List<Row> {
   })
 }
 
+// Rounds an amount as the top of the leaflet says to.
+fn round_as_told(printed: Str, amount: Exact) -> Exact {
+  cents = amount.times(exact(100))
+  match between(printed, "\nThen round the result ", "\n")[..] {
+    "to the nearest euro. A half goes up." => exact(amount.plus(exact(1, 2)).floor())
+    "to the nearest cent. A half goes up." => exact(cents.plus(exact(1, 2)).floor(), 100)
+    "down to the euro." => exact(amount.floor())
+    "down to the cent." => exact(cents.floor(), 100)
+    "up to the euro." => exact(amount.ceiling())
+    "up to the cent." => exact(cents.ceiling(), 100)
+    else => panic("unclear rounding in {printed}")
+  }
+}
+
 fn leaflet_of(sample: Sample) -> Text { leaflet.write(rulebook.parse(sample.text)) }
 
 fn Sample.left(self, income: Int) -> Exact { exact(income).minus(@owed[income]) }
@@ -64,7 +78,8 @@ fn Sample.is_loss(self, income: Int) -> Bool { @left(income + 1).is_below(@left(
 
 test "the printed table gives the model's tax at every income" (seed: u64) {
   sample = make_sample(seed)
-  rows = rows_in(leaflet_of(sample))
+  printed = leaflet_of(sample)
+  rows = rows_in(printed)
   expect rows[0].first == 0 and rows[rows.size - 1].last is none
   for at in 1..rows.size {
     expect rows[at - 1].last == rows[at].first - 1
@@ -74,7 +89,9 @@ test "the printed table gives the model's tax at every income" (seed: u64) {
   for income in 0..income_count {
     found = rows.filter(row => row.first <= income <= (row.last else income))
     expect found.size == 1
-    expect work_out(found[0].formula, income) == sample.before_rounding[income]
+    worked_out = work_out(found[0].formula, income)
+    expect worked_out == sample.before_rounding[income]
+    expect round_as_told(printed, worked_out) == sample.owed[income]
   }
 }
 
