@@ -1,8 +1,10 @@
 // Reads the printed leaflets of made-up rules, as the public would, and compares them with the
 // model.
+import ./exact { Exact, exact }
 import ./leaflet
-import ./model { Exact, Sample, exact, income_count, make_sample }
+import ./model { Household }
 import ./rulebook
+import ./samples { make_sample }
 
 fn number(text: Str) -> Exact {
   plain = text.replace(" ", "")
@@ -16,8 +18,10 @@ fn number(text: Str) -> Exact {
   exact(if decimal.starts_with("-") { -top } else { top }, bottom)
 }
 
-fn whole(text: Str) -> Int {
-  text.replace(" ", "").to_int() else panic("bad income {text}")
+fn whole(text: Str) -> i128 {
+  income = number(text)
+  if income.bottom != 1 { panic("bad income {text}") }
+  income.top
 }
 
 // Returns what follows `start`, up to `end` or else all of it.
@@ -25,7 +29,7 @@ fn between(text: Str, start: Str, end: Str) -> Text {
   (text.cut_text(start).1 else panic("no `{start}` in {text}")).cut_text(end).0
 }
 
-fn work_out(formula: Str, income: Int) -> Exact {
+fn work_out(formula: Str, income: i128) -> Exact {
   if formula.cut_text(" - ") is (a, some(b)) {
     return work_out(a, income).minus(work_out(b, income))
   }
@@ -41,7 +45,7 @@ fn work_out(formula: Str, income: Int) -> Exact {
   }
 }
 
-data Row { first: Int, last: Int?, formula: Text }
+data Row { first: i128, last: i128?, formula: Text }
 
 fn Row.rate(self) -> Exact { work_out(@formula, 1).minus(work_out(@formula, 0)) }
 
@@ -70,95 +74,111 @@ fn round_as_told(printed: Str, amount: Exact) -> Exact {
   }
 }
 
-fn leaflet_of(sample: Sample) -> Text { leaflet.write(rulebook.parse(sample.text)) }
+// A household's model, what was printed for it, and the incomes at which to compare them.
+data Case { model: Household, printed: Text, rows: List<Row>, incomes: List<i128> }
 
-fn Sample.left(self, income: Int) -> Exact { exact(income).minus(@owed[income]) }
+fn make_case(seed: u64) -> Case {
+  sample = make_sample(seed)
+  printed = leaflet.write(rulebook.parse(sample.text))
+  rows = rows_in(printed)
+  Case { model: sample.household, printed, rows, incomes: incomes_to_try(rows, sample.unit) }
+}
 
-fn Sample.is_loss(self, income: Int) -> Bool { @left(income + 1).is_below(@left(income)) }
+// These are the lowest incomes, others spread over the rules' amounts and far beyond them, and
+// those in the middle of each band and around its ends.
+fn incomes_to_try(rows: [Row], unit: Int) -> List<i128> {
+  var incomes: List<i128> = [1_000, 1_000_003, 1_000_000_000_001, 100_000_000_000_000_000_007]
+  for step in 0..120 { incomes.extend([i128(step), i128(step * unit)]) }
+  for row in rows {
+    for nearby in -3..3 { incomes.push(max(0, row.first + nearby)) }
+    if row.last is some(last) { incomes.push((row.first + last) / 2) }
+  }
+
+  incomes.sort()
+  incomes.dedup()
+  incomes
+}
 
 test "the printed table gives the model's tax at every income" (seed: u64) {
-  sample = make_sample(seed)
-  printed = leaflet_of(sample)
-  rows = rows_in(printed)
+  Case { model, printed, rows, incomes } = make_case(seed)
   expect rows[0].first == 0 and rows[rows.size - 1].last is none
   for at in 1..rows.size {
     expect rows[at - 1].last == rows[at].first - 1
     expect rows[at - 1].formula != rows[at].formula
   }
 
-  for income in 0..income_count {
+  for income in incomes {
     found = rows.filter(row => row.first <= income <= (row.last else income))
     expect found.size == 1
     worked_out = work_out(found[0].formula, income)
-    expect worked_out == sample.before_rounding[income]
-    expect round_as_told(printed, worked_out) == sample.owed[income]
+    expect worked_out == model.before_rounding(income)
+    expect round_as_told(printed, worked_out) == model.owed(income)
   }
 }
 
 test "each boundary's examples have the model's tax" (seed: u64) {
-  sample = make_sample(seed)
-  printed = leaflet_of(sample)
-  rows = rows_in(printed)
+  Case { model, printed, rows, .. } = make_case(seed)
   examples = printed.split_text("\nWorked examples at ").list()
   expect examples.size == rows.size
   for at in 1..rows.size {
-    next = rows[at].first
-    expect whole(examples[at].cut_text(" and ").0) == next - 1
-    if next >= income_count { continue }
+    sides = [rows[at].first - 1, rows[at].first]
+    expect whole(examples[at].cut_text(" and ").0) == sides[0]
     by_rules =
       between(examples[at], "  tax  ", "\n").split_text("  ").filter(cell => not cell.is_blank())
-    expect by_rules.map(cell => number(cell)) == sample.before_rounding[next - 1..next + 1]
+    expect by_rules.map(cell => number(cell)) == sides.map(income => model.before_rounding(income))
     by_table = examples[at].lines().filter_map(line => line.cut_text(", so the tax is ").1)
-    expect by_table.map(tax => number(tax)) == sample.owed[next - 1..next + 1]
+    expect by_table.map(tax => number(tax)) == sides.map(income => model.owed(income))
   }
 }
 
 test "a change in tax is noted exactly when it's steeper than the rates on both sides" (seed: u64) {
-  sample = make_sample(seed)
-  printed = leaflet_of(sample)
-  rows = rows_in(printed)
-  note = between(printed, "Sudden jumps in the tax", "\n\n")
-  for income in 0..income_count - 1 {
-    change = sample.owed[income + 1].minus(sample.owed[income])
+  Case { model, printed, rows, incomes } = make_case(seed)
+  note = between(printed, "Sudden jumps in the tax", "\n\n").replace(" ", "")
+  for income in incomes {
+    change = model.owed(income + 1).minus(model.owed(income))
     sides = rows.filter(row => row.first - 1 <= income <= (row.last else income))
-    is_rise = change.top > 0 and sides.all(row => not change.is_below(row.rate().plus(sample.coin)))
-    is_drop =
-      change.top < 0 and sides.all(row => not row.rate().minus(sample.coin).is_below(change))
-    start = "From an income of {income} to {income + 1}, the tax"
-    expect note.contains("{start} rises") == is_rise and note.contains("{start} drops") == is_drop
+    is_rise = change.top > 0 and sides.all(row => not change.is_below(row.rate().plus(model.coin)))
+    is_drop = change.top < 0 and sides.all(row => not row.rate().minus(model.coin).is_below(change))
+    start = "From an income of {income} to {income + 1}, the tax".replace(" ", "")
+    expect note.contains("{start}rises") == is_rise and note.contains("{start}drops") == is_drop
   }
 }
 
 test "the note on earning more has the model's losses, and no others" (seed: u64) {
-  sample = make_sample(seed)
-  note = between(leaflet_of(sample), "Where earning more leaves less", "\n\n")
-  var is_noted = List.filled(income_count - 1, false)
+  Case { model, printed, incomes, .. } = make_case(seed)
+  note = between(printed, "Where earning more leaves less", "\n\n")
+  left = Map.of(incomes, income => (income, (model.left(income), model.left(income + 1))))
+  var noted = Set<i128>()
   for entry in note.split_text("From an income of ").list()[1..] {
     (start, end) = entry.cut(',').0.trim_suffix(" up").cut_text(" to ")
     first = whole(start)
-    if first >= is_noted.size { continue }
-    expect sample.is_loss(first)
-    expect number(between(entry, " from ", ".\n").cut_text(" to ").0) == sample.left(first)
+    had = model.left(first)
+    expect model.is_loss(first)
+    expect number(between(entry, " from ", ".\n").cut_text(" to ").0) == had
 
-    past = end.map(text => whole(text)) else Int.max_value()
-    if past < income_count { expect sample.is_loss(past - 1) }
-    for income in first..min(past, is_noted.size) {
-      expect not sample.left(income).is_below(sample.left(income + 1))
-      is_noted[income] = true
-    }
+    past = end.map(text => whole(text))
+    if past is some(income) { expect model.is_loss(income - 1) }
 
-    recovery = if entry.contains("No higher") {
-      Int.max_value()
+    recovery: i128? = if entry.contains("No higher") {
+      none
     } else {
       whole(between(entry, "takes an income of ", " to "))
     }
 
-    for income in first + 1..income_count {
-      if income <= recovery {
-        expect sample.left(income).is_below(sample.left(first)) == (income < recovery)
+    if recovery is some(income) {
+      expect income > first and model.left(income - 1).is_below(had)
+      expect not model.left(income).is_below(had)
+    }
+
+    for income, (here, next) in left {
+      if first <= income < (past else income + 1) {
+        expect not here.is_below(next)
+        _ = noted.add(income)
       }
+
+      if first < income < (recovery else income + 1) { expect here.is_below(had) }
     }
   }
 
-  for income, noted in is_noted { expect noted or not sample.is_loss(income) }
+  for income, (here, next) in left { expect noted.has(income) or not next.is_below(here) }
 }
