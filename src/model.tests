@@ -18,6 +18,7 @@ pub data Comparison { left: Term, sign: Text, right: Term }
 
 // The rules start with the household's facts, and end with the tax.
 pub data Household {
+  name: Text,
   rules: List<(Text, Term)>,
   brackets: List<(Exact, Exact)>,  // thresholds and rates
   direction: Text,

@@ -77,12 +77,24 @@ fn round_as_told(printed: Str, amount: Exact) -> Exact {
 // A household's model, what was printed for it, and the incomes at which to compare them.
 data Case { model: Household, printed: Text, rows: List<Row>, incomes: List<i128> }
 
-fn make_case(seed: u64) -> Case {
+// Runs the check on each household of a made-up rules file. Its case has the top of the leaflet and
+// its own section.
+fn for_each_household(seed: u64, check: fn(Case)) {
   sample = make_sample(seed)
-  printed = leaflet.write(rulebook.parse(sample.text))
-  rows = rows_in(printed)
-  Case { model: sample.household, printed, rows, incomes: incomes_to_try(rows, sample.unit) }
+  paragraphs = leaflet.write(rulebook.parse(sample.text)).split_text("\n\n").list()
+  headings = paragraphs.filter(paragraph => is_heading(paragraph))
+  expect headings.map(heading => copy heading.lines()[0])
+    == sample.households.map(household => household.name)
+
+  parts = paragraphs.split_where(paragraph => is_heading(paragraph))
+  for at, model in sample.households {
+    printed = "{parts[0].join("\n\n")}\n\n{parts[at + 1].join("\n\n")}\n\n"
+    rows = rows_in(printed)
+    check(Case { model, printed, rows, incomes: incomes_to_try(rows, sample.unit) })
+  }
 }
+
+fn is_heading(paragraph: Str) -> Bool { paragraph.ends_with("--") }
 
 // These are the lowest incomes, others spread over the rules' amounts and far beyond them, and
 // those in the middle of each band and around its ends.
@@ -100,85 +112,96 @@ fn incomes_to_try(rows: [Row], unit: Int) -> List<i128> {
 }
 
 test "the printed table gives the model's tax at every income" (seed: u64) {
-  Case { model, printed, rows, incomes } = make_case(seed)
-  expect rows[0].first == 0 and rows[rows.size - 1].last is none
-  for at in 1..rows.size {
-    expect rows[at - 1].last == rows[at].first - 1
-    expect rows[at - 1].formula != rows[at].formula
-  }
+  for_each_household(seed, case => {
+    Case { model, printed, rows, incomes } = case
+    expect rows[0].first == 0 and rows[rows.size - 1].last is none
+    for at in 1..rows.size {
+      expect rows[at - 1].last == rows[at].first - 1
+      expect rows[at - 1].formula != rows[at].formula
+    }
 
-  for income in incomes {
-    found = rows.filter(row => row.first <= income <= (row.last else income))
-    expect found.size == 1
-    worked_out = work_out(found[0].formula, income)
-    expect worked_out == model.before_rounding(income)
-    expect round_as_told(printed, worked_out) == model.owed(income)
-  }
+    for income in incomes {
+      found = rows.filter(row => row.first <= income <= (row.last else income))
+      expect found.size == 1
+      worked_out = work_out(found[0].formula, income)
+      expect worked_out == model.before_rounding(income)
+      expect round_as_told(printed, worked_out) == model.owed(income)
+    }
+  })
 }
 
 test "each boundary's examples have the model's tax" (seed: u64) {
-  Case { model, printed, rows, .. } = make_case(seed)
-  examples = printed.split_text("\nWorked examples at ").list()
-  expect examples.size == rows.size
-  for at in 1..rows.size {
-    sides = [rows[at].first - 1, rows[at].first]
-    expect whole(examples[at].cut_text(" and ").0) == sides[0]
-    by_rules =
-      between(examples[at], "  tax  ", "\n").split_text("  ").filter(cell => not cell.is_blank())
-    expect by_rules.map(cell => number(cell)) == sides.map(income => model.before_rounding(income))
-    by_table = examples[at].lines().filter_map(line => line.cut_text(", so the tax is ").1)
-    expect by_table.map(tax => number(tax)) == sides.map(income => model.owed(income))
-  }
+  for_each_household(seed, case => {
+    Case { model, printed, rows, .. } = case
+    examples = printed.split_text("\nWorked examples at ").list()
+    expect examples.size == rows.size
+    for at in 1..rows.size {
+      sides = [rows[at].first - 1, rows[at].first]
+      expect whole(examples[at].cut_text(" and ").0) == sides[0]
+      by_rules =
+        between(examples[at], "  tax  ", "\n").split_text("  ").filter(cell => not cell.is_blank())
+      expect by_rules.map(cell => number(cell))
+        == sides.map(income => model.before_rounding(income))
+      by_table = examples[at].lines().filter_map(line => line.cut_text(", so the tax is ").1)
+      expect by_table.map(tax => number(tax)) == sides.map(income => model.owed(income))
+    }
+  })
 }
 
 test "a change in tax is noted exactly when it's steeper than the rates on both sides" (seed: u64) {
-  Case { model, printed, rows, incomes } = make_case(seed)
-  note = between(printed, "Sudden jumps in the tax", "\n\n").replace(" ", "")
-  for income in incomes {
-    change = model.owed(income + 1).minus(model.owed(income))
-    sides = rows.filter(row => row.first - 1 <= income <= (row.last else income))
-    is_rise = change.top > 0 and sides.all(row => not change.is_below(row.rate().plus(model.coin)))
-    is_drop = change.top < 0 and sides.all(row => not row.rate().minus(model.coin).is_below(change))
-    start = "From an income of {income} to {income + 1}, the tax".replace(" ", "")
-    expect note.contains("{start}rises") == is_rise and note.contains("{start}drops") == is_drop
-  }
+  for_each_household(seed, case => {
+    Case { model, printed, rows, incomes } = case
+    note = between(printed, "Sudden jumps in the tax", "\n\n").replace(" ", "")
+    for income in incomes {
+      change = model.owed(income + 1).minus(model.owed(income))
+      sides = rows.filter(row => row.first - 1 <= income <= (row.last else income))
+      is_rise =
+        change.top > 0 and sides.all(row => not change.is_below(row.rate().plus(model.coin)))
+      is_drop =
+        change.top < 0 and sides.all(row => not row.rate().minus(model.coin).is_below(change))
+      start = "From an income of {income} to {income + 1}, the tax".replace(" ", "")
+      expect note.contains("{start}rises") == is_rise and note.contains("{start}drops") == is_drop
+    }
+  })
 }
 
 test "the note on earning more has the model's losses, and no others" (seed: u64) {
-  Case { model, printed, incomes, .. } = make_case(seed)
-  note = between(printed, "Where earning more leaves less", "\n\n")
-  left = Map.of(incomes, income => (income, (model.left(income), model.left(income + 1))))
-  var noted = Set<i128>()
-  for entry in note.split_text("From an income of ").list()[1..] {
-    (start, end) = entry.cut(',').0.trim_suffix(" up").cut_text(" to ")
-    first = whole(start)
-    had = model.left(first)
-    expect model.is_loss(first)
-    expect number(between(entry, " from ", ".\n").cut_text(" to ").0) == had
+  for_each_household(seed, case => {
+    Case { model, printed, incomes, .. } = case
+    note = between(printed, "Where earning more leaves less", "\n\n")
+    left = Map.of(incomes, income => (income, (model.left(income), model.left(income + 1))))
+    var noted = Set<i128>()
+    for entry in note.split_text("From an income of ").list()[1..] {
+      (start, end) = entry.cut(',').0.trim_suffix(" up").cut_text(" to ")
+      first = whole(start)
+      had = model.left(first)
+      expect model.is_loss(first)
+      expect number(between(entry, " from ", ".\n").cut_text(" to ").0) == had
 
-    past = end.map(text => whole(text))
-    if past is some(income) { expect model.is_loss(income - 1) }
+      past = end.map(text => whole(text))
+      if past is some(income) { expect model.is_loss(income - 1) }
 
-    recovery: i128? = if entry.contains("No higher") {
-      none
-    } else {
-      whole(between(entry, "takes an income of ", " to "))
-    }
-
-    if recovery is some(income) {
-      expect income > first and model.left(income - 1).is_below(had)
-      expect not model.left(income).is_below(had)
-    }
-
-    for income, (here, next) in left {
-      if first <= income < (past else income + 1) {
-        expect not here.is_below(next)
-        _ = noted.add(income)
+      recovery: i128? = if entry.contains("No higher") {
+        none
+      } else {
+        whole(between(entry, "takes an income of ", " to "))
       }
 
-      if first < income < (recovery else income + 1) { expect here.is_below(had) }
-    }
-  }
+      if recovery is some(income) {
+        expect income > first and model.left(income - 1).is_below(had)
+        expect not model.left(income).is_below(had)
+      }
 
-  for income, (here, next) in left { expect noted.has(income) or not next.is_below(here) }
+      for income, (here, next) in left {
+        if first <= income < (past else income + 1) {
+          expect not here.is_below(next)
+          _ = noted.add(income)
+        }
+
+        if first < income < (recovery else income + 1) { expect here.is_below(had) }
+      }
+    }
+
+    for income, (here, next) in left { expect noted.has(income) or not next.is_below(here) }
+  })
 }

@@ -4,26 +4,40 @@ import ./exact { Exact, exact }
 import ./model { Comparison, Household, Term }
 
 // The amounts of money in the rules are up to about a hundred times `unit`.
-pub data Sample { text: Text, household: Household, unit: Int }
+pub data Sample { text: Text, households: List<Household>, unit: Int }
 
 pub fn make_sample(seed: u64) -> Sample {
   var rng = random.new(seed)
 
   // With small amounts, ties and bands of one income are common.
   unit = [1, 1, 997, 1_000_000_007][rng.below(4)]
-  var maker = Maker { rng, unit, names: ["income"] }
-  shares = halves(2 + maker.rng.below(6))
-  maker.text.add("household \"A\": shares = {written(shares)}\n")
+  var maker = Maker { rng, unit, names: ["income", "allowance"] }
+  names: List<Text> = ["Single", "Couple", "Mère et enfant"]
+  var facts = List<Rules>()
+  for name in names[..1 + maker.rng.below(names.size)] { facts.push(maker.add_household(name)) }
+
   brackets = maker.add_brackets()
-  var rules: List<(Text, Term)> = [("shares", shares)]
-  for name in ["first", "second", "tax"] { rules.push((name, maker.add_rule(name))) }
+  var common = Rules()
+  for name in ["first", "second", "tax"] { common.push((name, maker.add_rule(name))) }
 
   direction = maker.one_of(["to the nearest", "down to the", "up to the"])
   coin_name = maker.one_of(["euro", "cent"])
   maker.text.add("round {direction} {coin_name}\n")
   coin = if coin_name == "euro" { exact(1) } else { exact(1, 100) }
-  Sample { text: maker.text, household: Household { rules, brackets, direction, coin }, unit }
+
+  // A leaflet lists everyone's facts in the first household's order.
+  order = facts[0].map(fact => fact.0)
+  households = List.filled_by(facts.size, at => {
+    rules = facts[at].sorted_by(fact => order.find(fact.0) else panic("no such fact")) + common
+    Household { name: names[at], rules, brackets, direction, coin }
+  })
+
+  Sample { text: maker.text, households, unit }
 }
+
+type Rules = List<(Text, Term)>
+
+fn whole(count: Int) -> Term { :literal("{count}", exact(count)) }
 
 fn halves(count: Int) -> Term { :literal("{count / 2}.{count % 2 * 5}", exact(count, 2)) }
 
@@ -33,6 +47,19 @@ fn percent(count: Int) -> Term { :literal("{count}%", exact(count, 100)) }
 type Maker { rng: Rng, unit: Int, names: List<Text>, text: Text = "" }
 
 fn Maker.one_of(edit self, words: List<Text>) -> Text { words[@rng.below(words.size)] }
+
+// Each household gives its facts in an order of its own.
+fn Maker.add_household(edit self, name: Str) -> Rules {
+  var facts: Rules = [
+    ("shares", halves(2 + @rng.below(6))),
+    ("children", whole(@rng.below(3))),
+    ("allowance", halves(@rng.below(160) * @unit)),
+  ]
+  @rng.shuffle(edit facts)
+  listed = facts.map(((fact, value)) => "{fact} = {written(value)}").join(", ")
+  @text.add("household \"{name}\": {listed}\n")
+  facts
+}
 
 fn Maker.add_brackets(edit self) -> List<(Exact, Exact)> {
   @text.add("brackets scale\n")
@@ -62,7 +89,7 @@ fn Maker.term(edit self, depth: Int) -> Term {
 
   a = @term(depth - 1)
   b = @term(@rng.below(depth))
-  match @rng.below(9) {
+  match @rng.below(10) {
     0 => :plus(a, b)
     1 => :minus(a, b)
     2 => :times(percent(25 * @rng.below(7)), a)
@@ -70,13 +97,18 @@ fn Maker.term(edit self, depth: Int) -> Term {
     4 => :smallest(a, b)
     5 => :largest(a, b)
     6 => :scale(a)
+    7 => :times(a, :name(@one_of(["shares", "children"])))
     else => :choice(@comparison(), a, b)
   }
 }
 
 fn Maker.comparison(edit self) -> Comparison {
-  left = @term(@rng.below(2))
-  Comparison { left, sign: @one_of(["<", "<=", "=", ">=", ">"]), right: @term(0) }
+  sign = @one_of(["<", "<=", "=", ">=", ">"])
+  if @rng.below(5) == 0 {
+    return Comparison { left: :name("children"), sign, right: whole(1) }
+  }
+
+  Comparison { left: @term(@rng.below(2)), sign, right: @term(0) }
 }
 
 fn written(term: Term) -> Text {
