@@ -5,14 +5,18 @@ import ./exact { Exact, exact, greatest, least }
 pub type Term =
   | literal(Text, Exact)  // as it's written, and its value
   | name(Text)
+  | negated(Term)
   | plus(Term, Term)
   | minus(Term, Term)
   | times(Term, Term)
   | over(Term, Term)
-  | smallest(Term, Term)
-  | largest(Term, Term)
+  | smallest(List<Term>)
+  | largest(List<Term>)
   | scale(Term)
-  | choice(Comparison, Term, Term)
+  | choice(Alternatives, Term, Term)
+
+// A condition holds if every comparison does, in any one of these lists.
+pub type Alternatives = List<List<Comparison>>
 
 pub data Comparison { left: Term, sign: Text, right: Term }
 
@@ -55,16 +59,25 @@ fn Household.value(self, term: Term, amounts: Map<Text, Exact>) -> Exact {
   match term {
     :literal(_, value) => value
     :name(name) => amounts[name]
+    :negated(a) => exact(0).minus(@value(a, amounts))
     :plus(a, b) => @value(a, amounts).plus(@value(b, amounts))
     :minus(a, b) => @value(a, amounts).minus(@value(b, amounts))
     :times(a, b) => @value(a, amounts).times(@value(b, amounts))
     :over(a, b) => @value(a, amounts).over(@value(b, amounts))
-    :smallest(a, b) => least(@value(a, amounts), @value(b, amounts))
-    :largest(a, b) => greatest(@value(a, amounts), @value(b, amounts))
+    :smallest(terms) => @in_order(terms, amounts)[0]
+    :largest(terms) => @in_order(terms, amounts)[terms.size - 1]
     :scale(base) => @bracket_tax(@value(base, amounts))
-    :choice(comparison, then, otherwise) =>
-      @value(if @holds(comparison, amounts) { then } else { otherwise }, amounts)
+    :choice(alternatives, then, otherwise) => {
+      is_met = alternatives.any(group => group.all(comparison => @holds(comparison, amounts)))
+      @value(if is_met { then } else { otherwise }, amounts)
+    }
   }
+}
+
+fn Household.in_order(self, terms: [Term], amounts: Map<Text, Exact>) -> List<Exact> {
+  var values = terms.map(term => @value(term, amounts))
+  values.sort_with((a, b) => a.is_below(b))
+  values
 }
 
 fn Household.holds(self, comparison: Comparison, amounts: Map<Text, Exact>) -> Bool {

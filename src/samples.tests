@@ -1,7 +1,7 @@
 // Makes up rules files, each with its model.
 import random { Rng }
 import ./exact { Exact, exact }
-import ./model { Comparison, Household, Term }
+import ./model { Alternatives, Comparison, Household, Term }
 
 // The amounts of money in the rules are up to about a hundred times `unit`.
 pub data Sample { text: Text, households: List<Household>, unit: Int }
@@ -11,7 +11,9 @@ pub fn make_sample(seed: u64) -> Sample {
 
   // With small amounts, ties and bands of one income are common.
   unit = [1, 1, 997, 1_000_000_007][rng.below(4)]
-  var maker = Maker { rng, unit, names: ["income", "allowance"] }
+
+  // The income is listed three times, so that most taxes depend on it.
+  var maker = Maker { rng, unit, names: ["income", "income", "income", "allowance"] }
   names: List<Text> = ["Single", "Couple", "Mère et enfant"]
   var facts = List<Rules>()
   for name in names[..1 + maker.rng.below(names.size)] { facts.push(maker.add_household(name)) }
@@ -89,17 +91,33 @@ fn Maker.term(edit self, depth: Int) -> Term {
 
   a = @term(depth - 1)
   b = @term(@rng.below(depth))
-  match @rng.below(10) {
+  match @rng.below(12) {
     0 => :plus(a, b)
     1 => :minus(a, b)
     2 => :times(percent(25 * @rng.below(7)), a)
     3 => :over(a, :name("shares"))
-    4 => :smallest(a, b)
-    5 => :largest(a, b)
+    4 => :smallest(@two_or_three(a, b))
+    5 => :largest(@two_or_three(a, b))
     6 => :scale(a)
     7 => :times(a, :name(@one_of(["shares", "children"])))
-    else => :choice(@comparison(), a, b)
+    8 => if @rng.below(2) == 0 {
+      :negated(a)
+    } else {
+      :over(a, :minus(:name("children"), whole(4)))
+    }
+    else => :choice(@alternatives(), a, b)
   }
+}
+
+fn Maker.two_or_three(edit self, a: Term, b: Term) -> List<Term> {
+  if @rng.below(3) > 0 { [a, b] } else { [a, b, @term(0)] }
+}
+
+fn Maker.alternatives(edit self) -> Alternatives {
+  counts = [1, 1, 1, 2, 2, 3]
+  List.filled_by(counts[@rng.below(counts.size)], _ => {
+    List.filled_by(counts[@rng.below(counts.size)], _ => @comparison())
+  })
 }
 
 fn Maker.comparison(edit self) -> Comparison {
@@ -111,17 +129,41 @@ fn Maker.comparison(edit self) -> Comparison {
   Comparison { left: @term(@rng.below(2)), sign, right: @term(0) }
 }
 
+// Writes only the parentheses that are needed, so that the program's precedence is tested too.
 fn written(term: Term) -> Text {
   match term {
     :literal(text, _) | :name(text) => text
-    :plus(a, b) => "({written(a)} + {written(b)})"
-    :minus(a, b) => "({written(a)} - {written(b)})"
-    :times(a, b) => "{written(a)} * {written(b)}"
-    :over(a, b) => "{written(a)} / {written(b)}"
-    :smallest(a, b) => "min({written(a)}, {written(b)})"
-    :largest(a, b) => "max({written(a)}, {written(b)})"
+    :negated(a) => "-{operand(a, :single)}"
+    :plus(a, b) => "{operand(a, :sum)} + {operand(b, :product)}"
+    :minus(a, b) => "{operand(a, :sum)} - {operand(b, :product)}"
+    :times(a, b) => "{operand(a, :product)} * {operand(b, :single)}"
+    :over(a, b) => "{operand(a, :product)} / {operand(b, :single)}"
+    :smallest(terms) => "min({terms.map(each_term => written(each_term)).join(", ")})"
+    :largest(terms) => "max({terms.map(each_term => written(each_term)).join(", ")})"
     :scale(base) => "scale({written(base)})"
-    :choice(Comparison { left, sign, right }, then, otherwise) =>
-      "(if {written(left)} {sign} {written(right)} then {written(then)} else {written(otherwise)})"
+    :choice(alternatives, then, otherwise) =>
+      "if {condition(alternatives)} then {written(then)} else {written(otherwise)}"
   }
+}
+
+fn condition(alternatives: Alternatives) -> Text {
+  groups = alternatives.map(group => {
+    group.map(it => "{operand(it.left, :sum)} {it.sign} {operand(it.right, :sum)}").join(" and ")
+  })
+
+  groups.join(" or ")
+}
+
+// How tightly a term holds together, from the loosest up.
+type Binding = choice | sum | product | single
+
+fn operand(term: Term, needed: Binding) -> Text {
+  binding: Binding = match term {
+    :choice(_, _, _) => :choice
+    :plus(_, _) | :minus(_, _) => :sum
+    :times(_, _) | :over(_, _) => :product
+    else => :single
+  }
+
+  if Int(binding) < Int(needed) { "({written(term)})" } else { written(term) }
 }
