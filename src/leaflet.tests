@@ -73,6 +73,22 @@ test "the note on losses has single points, stretches and endless stretches" {
     """)
 }
 
+test "a tax in cents has its jumps and losses in euros" {
+  tax = "(if income > 100 then 12.345 else 0) + 150.5% * min(10, max(0, income - 200))"
+  expect leaflet_for("{tax} round down to the cent").contains("""
+    Sudden jumps in the tax
+      From an income of 100 to 101, the tax rises by 12.34, from 0 to 12.34.
+
+    Where earning more leaves less
+      From an income of 100 to 101, what's left falls from 100 to 88.66.
+        It takes an income of 113 to make up for that.
+      From an income of 200 to 201, what's left falls from 187.66 to 187.15.
+        It takes an income of 216 to make up for that.
+      From an income of 201 to 210, each extra euro is taxed at 150.5%, and what's left falls from 187.15 to 182.61.
+        It takes an income of 215 to make up for that.
+    """)
+}
+
 test "a switch made of min and max isn't mistaken for a curve" {
   switch = "min(1, max(0, income - 100))"
   expect leaflet_for("{switch} * income / (1 + {switch})").contains("""

@@ -55,6 +55,11 @@ pub fn Household.left(self, income: i128) -> Exact { exact(income).minus(@owed(i
 
 pub fn Household.is_loss(self, income: i128) -> Bool { @left(income + 1).is_below(@left(income)) }
 
+// The rate at which one more euro is taxed, before rounding.
+pub fn Household.percent_after(self, income: i128) -> Exact {
+  @before_rounding(income + 1).minus(@before_rounding(income)).times(exact(100))
+}
+
 fn Household.value(self, term: Term, amounts: Map<Text, Exact>) -> Exact {
   match term {
     :literal(_, value) => value

@@ -29,6 +29,35 @@ fn between(text: Str, start: Str, end: Str) -> Text {
   (text.cut_text(start).1 else panic("no `{start}` in {text}")).cut_text(end).0
 }
 
+// Returns the numbers that stand for each `#` in the pattern, or none if the line is worded
+// otherwise.
+fn figures(line: Str, pattern: Str) -> List<Exact>? {
+  words = pattern.split('#').list()
+  var rest = try line.strip_prefix(words[0]), found = List<Exact>()
+  for at in 1..words.size {
+    (figure, after) = if at == words.size - 1 {
+      (try rest.strip_suffix(words[at]), "")
+    } else {
+      (before, following) = rest.cut_text(words[at])
+      (before, try following)
+    }
+
+    if not figure.bytes.all(byte => "0123456789 ./-".has(byte)) { return none }
+    found.push(number(figure))
+    rest = after
+  }
+
+  found
+}
+
+// Returns the lines under a note's title.
+fn note_in(printed: Str, title: Str) -> List<Text> {
+  note = between(printed, "\n\n{title}", "\n\n")
+  if note == ": none" { return [] }
+  expect note.starts_with("\n")
+  note.lines()[1..].map(line => copy line.trim())
+}
+
 fn work_out(formula: Str, income: i128) -> Exact {
   if formula.cut_text(" - ") is (a, some(b)) {
     return work_out(a, income).minus(work_out(b, income))
@@ -151,50 +180,85 @@ test "each boundary's examples have the model's tax" (seed: u64) {
 test "a change in tax is noted exactly when it's steeper than the rates on both sides" (seed: u64) {
   for_each_household(seed, case => {
     Case { model, printed, rows, incomes } = case
-    note = between(printed, "Sudden jumps in the tax", "\n\n").replace(" ", "")
+    var lines = note_in(printed, "Sudden jumps in the tax")
     for income in incomes {
-      change = model.owed(income + 1).minus(model.owed(income))
+      (before, after) = (model.owed(income), model.owed(income + 1))
+      change = after.minus(before)
       sides = rows.filter(row => row.first - 1 <= income <= (row.last else income))
       is_rise =
         change.top > 0 and sides.all(row => not change.is_below(row.rate().plus(model.coin)))
       is_drop =
         change.top < 0 and sides.all(row => not row.rate().minus(model.coin).is_below(change))
-      start = "From an income of {income} to {income + 1}, the tax".replace(" ", "")
-      expect note.contains("{start}rises") == is_rise and note.contains("{start}drops") == is_drop
+      if not is_rise and not is_drop { continue }
+
+      (verb, size) = if is_rise { ("rises", change) } else { ("drops", before.minus(after)) }
+      expect not lines.is_empty()
+      expect figures(lines.remove(0), "From an income of # to #, the tax {verb} by #, from # to #.")
+        == [exact(income), exact(income + 1), size, before, after]
     }
+
+    expect lines == []
   })
+}
+
+// What's left falls on the way from the income `first` to `end`, or forever.
+data Loss { first: i128, end: i128? }
+
+// Reads the sentence about a loss, and compares each of its figures with the model.
+fn checked_loss(line: Str, model: Household) -> Loss {
+  start = "From an income of #"
+  cause = "each extra euro is taxed at #%"
+  if figures(line, "{start} to #, what's left falls from # to #.") is some([first, end, had, has]) {
+    expect end == first.plus(exact(1))
+    expect had == model.left(first.top) and has == model.left(end.top)
+    return Loss { first: first.top, end: end.top }
+  }
+
+  if figures(line, "{start} to #, {cause}, and what's left falls from # to #.")
+      is some([first, end, percent, had, has]) {
+    expect percent == model.percent_after(first.top) and percent == model.percent_after(end.top - 1)
+    expect had == model.left(first.top) and has == model.left(end.top)
+    return Loss { first: first.top, end: end.top }
+  }
+
+  some([first, percent, had]) = figures(
+    line,
+    "{start} up, {cause}, and what's left keeps falling from #.",
+  ) else panic("unclear loss: {line}")
+  expect percent == model.percent_after(first.top) and had == model.left(first.top)
+  Loss { first: first.top, end: none }
+}
+
+fn recovery_in(line: Str) -> i128? {
+  if line == "No higher income makes up for that." { return none }
+  some([income]) = figures(line, "It takes an income of # to make up for that.")
+    else panic("unclear recovery: {line}")
+  income.top
 }
 
 test "the note on earning more has the model's losses, and no others" (seed: u64) {
   for_each_household(seed, case => {
-    Case { model, printed, incomes, .. } = case
-    note = between(printed, "Where earning more leaves less", "\n\n")
+    Case { model, printed, rows, incomes } = case
     left = Map.of(incomes, income => (income, (model.left(income), model.left(income + 1))))
     var noted = Set<i128>()
-    for entry in note.split_text("From an income of ").list()[1..] {
-      (start, end) = entry.cut(',').0.trim_suffix(" up").cut_text(" to ")
-      first = whole(start)
-      had = model.left(first)
+    for entry in note_in(printed, "Where earning more leaves less").chunks(2) {
+      Loss { first, end } = checked_loss(entry[0], model)
       expect model.is_loss(first)
-      expect number(between(entry, " from ", ".\n").cut_text(" to ").0) == had
+      if end is some(income) { expect model.is_loss(income - 1) }
 
-      past = end.map(text => whole(text))
-      if past is some(income) { expect model.is_loss(income - 1) }
+      // A loss across a boundary has its own line.
+      expect end == first + 1 or not rows.any(row => first < row.first <= (end else row.first))
 
-      recovery: i128? = if entry.contains("No higher") {
-        none
-      } else {
-        whole(between(entry, "takes an income of ", " to "))
-      }
-
+      had = model.left(first)
+      recovery = recovery_in(entry[1])
       if recovery is some(income) {
         expect income > first and model.left(income - 1).is_below(had)
         expect not model.left(income).is_below(had)
       }
 
       for income, (here, next) in left {
-        if first <= income < (past else income + 1) {
-          expect not here.is_below(next)
+        if first <= income < (end else income + 1) {
+          expect not here.is_below(next) and not noted.has(income)
           _ = noted.add(income)
         }
 
