@@ -74,13 +74,17 @@ fn work_out(formula: Str, income: i128) -> Exact {
   }
 }
 
+fn cells_in(line: Str) -> List<Text> {
+  line.split_text("  ").filter(cell => not cell.is_blank()).map(cell => copy cell.trim())
+}
+
 data Row { first: i128, last: i128?, formula: Text }
 
 fn Row.rate(self) -> Exact { work_out(@formula, 1).minus(work_out(@formula, 0)) }
 
 fn rows_in(printed: Str) -> List<Row> {
   between(printed, "  Tax\n", "\n\n").lines().map(line => {
-    cells = line.split_text("  ").filter(cell => not cell.is_blank()).map(cell => copy cell.trim())
+    cells = cells_in(line)
     Row {
       first: whole(cells[0]),
       last: if cells[1] == "and up" { none } else { whole(cells[1]) },
@@ -159,22 +163,41 @@ test "the printed table gives the model's tax at every income" (seed: u64) {
   })
 }
 
-test "each boundary's examples have the model's tax" (seed: u64) {
+test "each boundary's examples have the model's amounts, and the table's formulas" (seed: u64) {
   for_each_household(seed, case => {
     Case { model, printed, rows, .. } = case
     examples = printed.split_text("\nWorked examples at ").list()
     expect examples.size == rows.size
     for at in 1..rows.size {
-      sides = [rows[at].first - 1, rows[at].first]
-      expect whole(examples[at].cut_text(" and ").0) == sides[0]
-      by_rules =
-        between(examples[at], "  tax  ", "\n").split_text("  ").filter(cell => not cell.is_blank())
-      expect by_rules.map(cell => number(cell))
-        == sides.map(income => model.before_rounding(income))
-      by_table = examples[at].lines().filter_map(line => line.cut_text(", so the tax is ").1)
-      expect by_table.map(tax => number(tax)) == sides.map(income => model.owed(income))
+      (below, above) = (rows[at].first - 1, rows[at].first)
+      lines = examples[at].trim().lines()
+      expect lines.size == model.rules.size + 4
+      expect figures(lines[0], "# and #") == [exact(below), exact(above)]
+
+      (lower_amounts, upper_amounts) = (model.amounts(below), model.amounts(above))
+      for position, name in lower_amounts.keys() {
+        cells = cells_in(lines[1 + position].trim_prefix("  By the rules:"))
+        expect cells.size == 3 and cells[0] == name
+        expect number(cells[1]) == lower_amounts[name] and number(cells[2]) == upper_amounts[name]
+      }
+
+      by_table = lines.last_items(2).map(line => copy line.trim_prefix("  By the table:").trim())
+      check_calculation(by_table[0], rows[at - 1], below, model)
+      check_calculation(by_table[1], rows[at], above, model)
     }
   })
+}
+
+// The calculation has to be the row's formula, word for word, with the income filled in.
+fn check_calculation(line: Str, row: Row, income: i128, model: Household) {
+  working = if row.formula.contains("income") {
+    "{row.formula.replace("income", "#")} ="
+  } else {
+    "# has the fixed amount"
+  }
+
+  expect figures(line, "{working} #, so the tax is #")
+    == [exact(income), model.before_rounding(income), model.owed(income)]
 }
 
 test "a change in tax is noted exactly when it's steeper than the rates on both sides" (seed: u64) {
