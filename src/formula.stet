@@ -174,3 +174,16 @@ fn product_stays_below(slope: Integer, gap: Integer, edit span: Span) -> Bool {
   if not is_below and slope.negative { span.end_by(floor_quotient(gap.neg(), slope.neg())) }
   is_below
 }
+
+pub proof fn same_figures_agree(a: Formula, b: Formula, income: Integer) {
+  claim if a.rate().value().equals(b.rate().value())
+      and a.deduction().value().equals(b.deduction().value()) {
+    a.value_at(income.value()).equals(b.value_at(income.value()))
+  }
+
+  prove a.deduction().value().top == -a.offset.value()
+  prove b.deduction().value().top == -b.offset.value()
+  prove a.is_same_as(b)
+    == (a.rate().value().equals(b.rate().value())
+      and a.deduction().value().equals(b.deduction().value()))
+}

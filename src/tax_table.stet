@@ -1,17 +1,22 @@
 // A household's finished table, and the tax that a reader works out from it.
 import big { Integer }
 import ./bands { Band, are_consecutive, tabulate }
+import ./formula { same_figures_agree }
 import ./rounding { Rounding, equal_amounts_round_alike }
 import ./rules { Rule, exact_tax }
 
 pub type TaxTable { pub readonly bands: List<Band>, pub readonly rounding: Rounding }
   claim are_consecutive(@bands) and @bands[@bands.size - 1].span.last is none
+  claim every i in 1..@bands.size { @bands[i].departs_from(@bands[i - 1]) }
+
+// True if each band gives exactly the tax that these rules do.
+pub spec fn TaxTable.is_exact(self, rules: [Rule]) -> Bool {
+  every band in @bands { band.is_exact(rules) }
+}
 
 pub fn TaxTable.new(rules: [Rule], rounding: Rounding) -> TaxTable {
   require rules.size > 0
-  claim if succeeds {
-    result.rounding == rounding and every band in result.bands { band.is_exact(rules) }
-  }
+  claim if succeeds { result.rounding == rounding and result.is_exact(rules) }
 
   TaxTable { bands: tabulate(rules), rounding }
 }
@@ -61,4 +66,16 @@ pub proof fn table_matches_rules(rules: [Rule], rounding: Rounding, income: Inte
       exact_tax(rules, x),
     )
   }
+}
+
+// No two bands that touch have both the same rate and the same deduction, as the leaflet has them.
+pub proof fn neighbors_differ(table: TaxTable, at: Size) {
+  require 1 <= at < table.bands.size
+
+  spec lower = table.bands[at - 1].formula
+  spec upper = table.bands[at].formula
+  claim not (lower.rate().value().equals(upper.rate().value())
+    and lower.deduction().value().equals(upper.deduction().value()))
+
+  same_figures_agree(lower, upper, table.bands[at].span.first)
 }

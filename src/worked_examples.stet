@@ -4,7 +4,7 @@ import ./bands { Band }
 import ./collapse { collapse }
 import ./formula { Formula }
 import ./fraction { Fraction }
-import ./rules { Rule, amounts }
+import ./rules { Rule, amounts, exact_tax }
 import ./span { Span }
 import ./tax_table { TaxTable }
 
@@ -15,9 +15,16 @@ pub data Example { income: Integer, amounts: List<Fraction>, formula: Formula }
 pub data Boundary { below: Example, above: Example }
 
 pub fn at_boundaries(table: TaxTable, rules: [Rule]) -> List<Boundary> {
+  proved require rules.size > 0 and table.is_exact(rules)
   claim if succeeds { result.size == table.bands.size - 1 }
   claim if succeeds {
     every i, boundary in result { boundary.is_between(table.bands[i], table.bands[i + 1]) }
+  }
+
+  claim if succeeds {
+    every boundary in result {
+      boundary.below.is_right(rules) and boundary.above.is_right(rules)
+    }
   }
 
   var boundaries = List<Boundary>()
@@ -40,13 +47,20 @@ spec fn Boundary.is_between(self, lower: Band, upper: Band) -> Bool {
     and @above.formula == upper.formula
 }
 
+// True if the example has each rule's amount, and its formula comes to the rules' tax.
+spec fn Example.is_right(self, rules: [Rule]) -> Bool {
+  x = @income.value()
+  @has_amounts_of(rules) and @formula.value_at(x).equals(exact_tax(rules, x))
+}
+
+spec fn Example.has_amounts_of(self, rules: [Rule]) -> Bool {
+  @amounts.size == rules.size
+    and every i, amount in @amounts { amount.value().equals(amounts(rules, @income.value())[i]) }
+}
+
 fn example(rules: [Rule], income: Integer, formula: Formula) -> Example {
   claim if succeeds { result.income == income and result.formula == formula }
-  claim if succeeds {
-    result.amounts.size == rules.size and every i, amount in result.amounts {
-      amount.value().equals(amounts(rules, income.value())[i])
-    }
-  }
+  claim if succeeds { result.has_amounts_of(rules) }
 
   var span = Span { first: income }
   Example {
