@@ -119,3 +119,11 @@ pub proof fn income_is_in_one_band(bands: [Band], income: Int) {
 
   if bands.size > 1 { income_is_in_one_band(bands[..bands.size - 1], income) }
 }
+
+pub proof fn bands_are_in_order(bands: [Band], lower: Int, upper: Int) {
+  require are_consecutive(bands), 0 <= lower < upper < bands.size
+  claim bands[lower].span.last is some(last) and last.value() < bands[upper].span.first.value()
+  decreases upper
+
+  if lower < upper - 1 { bands_are_in_order(bands, lower, upper - 1) }
+}

@@ -1,7 +1,7 @@
 // A household's finished table, and the tax that a reader works out from it.
 import big { Integer }
-import ./bands { Band, are_consecutive, tabulate }
-import ./formula { same_figures_agree }
+import ./bands { Band, are_consecutive, bands_are_in_order, income_is_in_one_band, tabulate }
+import ./formula { Formula, same_figures_agree }
 import ./rounding { Rounding, equal_amounts_round_alike }
 import ./rules { Rule, exact_tax }
 
@@ -14,6 +14,26 @@ pub spec fn TaxTable.is_exact(self, rules: [Rule]) -> Bool {
   every band in @bands { band.is_exact(rules) }
 }
 
+// The position of the band that has this income.
+pub spec fn TaxTable.position_of(self, income: Int) -> Int {
+  claim 0 <= result < @bands.size
+
+  @bands.find_where(band => band.span.has(income)) else 0
+}
+
+pub spec fn TaxTable.formula_at(self, income: Int) -> Formula {
+  @bands[@position_of(income)].formula
+}
+
+// The tax that a reader works out for this income, in coins.
+pub spec fn TaxTable.tax_at(self, income: Int) -> Int {
+  @rounding.rounded(@formula_at(income).value_at(income))
+}
+
+pub spec fn TaxTable.left_at(self, income: Int) -> Int {
+  income * @rounding.coin.per_euro - @tax_at(income)
+}
+
 pub fn TaxTable.new(rules: [Rule], rounding: Rounding) -> TaxTable {
   require rules.size > 0
   claim if succeeds { result.rounding == rounding and result.is_exact(rules) }
@@ -23,7 +43,7 @@ pub fn TaxTable.new(rules: [Rule], rounding: Rounding) -> TaxTable {
 
 pub fn TaxTable.band_for(self, income: Integer) -> Band {
   require not income.negative
-  claim @bands.has(result) and result.span.has(income.value())
+  claim result == @bands[@position_of(income.value())] and result.span.has(income.value())
 
   var low: Size = 0, high = @bands.size
   while high - low > 1 {
@@ -33,12 +53,14 @@ pub fn TaxTable.band_for(self, income: Integer) -> Band {
     if @bands[middle].span.first.compare(income) <= 0 { low = middle } else { high = middle }
   }
 
+  proof band_is_found(self, low, income.value())
   @bands[low]
 }
 
 // The tax owed, in coins.
 pub fn TaxTable.tax(self, income: Integer) -> Integer {
   require not income.negative
+  claim result.value() == @tax_at(income.value())
 
   @rounding.coins(@band_for(income).formula.at(income))
 }
@@ -46,6 +68,7 @@ pub fn TaxTable.tax(self, income: Integer) -> Integer {
 // What's left of the income after tax, in coins.
 pub fn TaxTable.left(self, income: Integer) -> Integer {
   require not income.negative
+  claim result.value() == @left_at(income.value())
 
   @rounding.coins_left(income, @band_for(income).formula)
 }
@@ -58,13 +81,36 @@ pub proof fn table_matches_rules(rules: [Rule], rounding: Rounding, income: Inte
     table.tax(income).value() == rounding.rounded(exact_tax(rules, income.value()))
   }
 
-  if TaxTable.new(rules, rounding) returns table {
-    x = income.value()
-    equal_amounts_round_alike(
-      rounding,
-      table.band_for(income).formula.value_at(x),
-      exact_tax(rules, x),
-    )
+  if TaxTable.new(rules, rounding) returns table { tax_follows_rules(table, rules, income) }
+}
+
+pub proof fn tax_follows_rules(table: TaxTable, rules: [Rule], income: Integer) {
+  require table.is_exact(rules), not income.negative
+
+  spec x = income.value()
+  claim table.formula_at(x).value_at(x).equals(exact_tax(rules, x))
+  claim table.tax_at(x) == table.rounding.rounded(exact_tax(rules, x))
+
+  income_has_a_band(table, x)
+  equal_amounts_round_alike(table.rounding, table.formula_at(x).value_at(x), exact_tax(rules, x))
+}
+
+// Every income from zero up is in one of a table's bands,
+pub proof fn income_has_a_band(table: TaxTable, income: Int) {
+  require income >= 0
+  claim table.bands[table.position_of(income)].span.has(income)
+
+  income_is_in_one_band(table.bands, income)
+}
+
+// and in no other.
+pub proof fn band_is_found(table: TaxTable, at: Int, income: Int) {
+  require 0 <= at < table.bands.size
+  claim if table.bands[at].span.has(income) { income >= 0 and table.position_of(income) == at }
+
+  if at > 0 { bands_are_in_order(table.bands, 0, at) }
+  if table.position_of(income) < at {
+    bands_are_in_order(table.bands, table.position_of(income), at)
   }
 }
 
