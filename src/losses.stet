@@ -5,47 +5,57 @@
 // endless, so its points are given as a span, which starts at the first of them and ends at the
 // last.
 import big { Integer }
-import ./bands { income_is_in_one_band }
 import ./formula { Formula }
 import ./fraction { floor_quotient }
-import ./rounding { Rounding, equal_amounts_round_alike }
+import ./ratio { Ratio, equal_operands, equals_is_transitive, whole }
+import ./rounding { Rounding, step_is_near_rate }
 import ./rules { Rule, exact_tax }
 import ./span { AnyIncome, Span }
-import ./tax_table { TaxTable }
+import ./tax_table { TaxTable, band_is_found, income_has_a_band, tax_follows_rules }
 
-// True if this income is in the band at this position, and one more euro leaves less.
-pub spec fn is_loss(table: TaxTable, at: Int, income: Int) -> Bool {
-  if not (0 <= at < table.bands.size and table.bands[at].span.has(income)) { return false }
-  band = table.bands[at]
-  next = if band.span.has(income + 1) { band } else { table.bands.get(at + 1) else band }
-  table.rounding.left(income + 1, next.formula.value_at(income + 1))
-    < table.rounding.left(income, band.formula.value_at(income))
+// True if one more euro than this income leaves less.
+pub spec fn is_loss(table: TaxTable, income: Int) -> Bool {
+  income >= 0 and table.left_at(income + 1) < table.left_at(income)
 }
 
-// True if the span's ends are both losses in the band at this position.
-pub spec fn is_loss_at_ends(table: TaxTable, at: Int, span: Span) -> Bool {
-  is_loss(table, at, span.first.value())
-    and (if span.last is some(last) { is_loss(table, at, last.value()) })
+// True if the span's ends are both losses, and it's either one income or all taxed at over 100%.
+pub spec fn is_real_loss(table: TaxTable, span: Span) -> Bool {
+  first = span.first.value()
+  span.has(first)
+    and is_loss(table, first)
+    and (if span.last is some(last) { is_loss(table, last.value()) })
+    and (if span.has(first + 1) { is_in_steep_band(table, span) })
+}
+
+// True if one band has the span and the income after it, and that band's rate is over 100%.
+spec fn is_in_steep_band(table: TaxTable, span: Span) -> Bool {
+  band = table.bands[table.position_of(span.first.value())]
+  band.formula.slope.value() > band.formula.denominator.value()
+    and band.span.has(span.first.value())
+    and if span.last is some(last) {
+      band.span.has(last.value() + 1)
+    } else {
+      band.span.last is none
+    }
 }
 
 pub fn find_losses(table: TaxTable) -> List<Span> {
-  claim every at in 0..table.bands.size {
-    every income: Integer {
-      if is_loss(table, at, income.value()) {
-        any span in result { span.has(income.value()) }
-      }
+  claim every income: Integer {
+    if is_loss(table, income.value()) {
+      any span in result { span.has(income.value()) }
     }
+  } by {
+    if income.value() >= 0 { income_has_a_band(table, income.value()) }
   }
 
-  claim every span in result {
-    any at in 0..table.bands.size { is_loss_at_ends(table, at, span) }
-  }
+  claim every span in result { is_real_loss(table, span) }
 
   var losses = List<Span>()
   for at in 0..table.bands.size {
+    invariant every span in losses { is_real_loss(table, span) }
     invariant every done in 0..at {
       every income: Integer {
-        if is_loss(table, done, income.value()) {
+        if table.bands[done].span.has(income.value()) and is_loss(table, income.value()) {
           any span in losses { span.has(income.value()) }
         }
       }
@@ -75,32 +85,117 @@ pub proof fn every_loss_is_found(
   }
 
   if TaxTable.new(rules, rounding) returns table {
-    income_is_in_one_band(table.bands, x)
-    if table.bands.find_where(band => band.span.has(x)) is some(at) {
-      band = table.bands[at]
-      following = if band.span.has(x + 1) { band } else { table.bands[at + 1] }
-      prove following.span.has(next.value())
-      prove following.formula.value_at(next.value()).equals(exact_tax(rules, next.value()))
-      equal_amounts_round_alike(rounding, band.formula.value_at(x), exact_tax(rules, x))
-      equal_amounts_round_alike(
-        rounding,
-        following.formula.value_at(x + 1),
-        exact_tax(rules, x + 1),
-      )
-      prove is_loss(table, at, x)
-        == (rounding.left(x + 1, exact_tax(rules, x + 1)) < rounding.left(x, exact_tax(rules, x)))
+    tax_follows_rules(table, rules, income)
+    tax_follows_rules(table, rules, next)
+  }
+}
+
+// There's no false alarm. By the original rules, one more euro never leaves more at an income
+// that's reported, and it leaves less at a single point and at each end of a stretch.
+pub proof fn no_false_alarm(rules: [Rule], rounding: Rounding, income: Integer, next: Integer) {
+  require rules.size > 0, not income.negative, next.value() == income.value() + 1
+
+  spec x = income.value()
+  spec before = rounding.left(x, exact_tax(rules, x))
+  spec after = rounding.left(x + 1, exact_tax(rules, x + 1))
+  claim if TaxTable.new(rules, rounding) returns table {
+    every span in find_losses(table) {
+      (if span.has(x) { after <= before }) and (if span.is_end(x) { after < before })
+    }
+  }
+
+  if TaxTable.new(rules, rounding) returns table {
+    tax_follows_rules(table, rules, income)
+    tax_follows_rules(table, rules, next)
+    prove every span in find_losses(table) {
+      if span.has(x) { after <= before }
+    } by {
+      never_rises(table, span, x)
+    }
+
+    prove table.left_at(x) == before and table.left_at(x + 1) == after
+    prove every span in find_losses(table) {
+      if span.is_end(x) { after < before }
     }
   }
 }
 
+// All through a stretch, the original rules take more than the whole of each extra euro, at the
+// rate of the band where it starts.
+pub proof fn stretch_has_its_rate(
+  rules: [Rule],
+  rounding: Rounding,
+  income: Integer,
+  next: Integer,
+) {
+  require rules.size > 0, not income.negative, next.value() == income.value() + 1
+
+  spec x = income.value()
+  claim if TaxTable.new(rules, rounding) returns table {
+    every span in find_losses(table) {
+      if span.has(x) and span.has(span.first.value() + 1) {
+        rate = table.formula_at(span.first.value()).rate().value()
+        whole(1).is_below(rate) and exact_tax(rules, x + 1).minus(exact_tax(rules, x)).equals(rate)
+      }
+    }
+  }
+
+  if TaxTable.new(rules, rounding) returns table {
+    tax_follows_rules(table, rules, income)
+    tax_follows_rules(table, rules, next)
+    prove every span in find_losses(table) {
+      if span.has(x) and span.has(span.first.value() + 1) {
+        rate = table.formula_at(span.first.value()).rate().value()
+        whole(1).is_below(rate) and exact_tax(rules, x + 1).minus(exact_tax(rules, x)).equals(rate)
+      }
+    } by {
+      band_is_found(table, table.position_of(span.first.value()), x)
+      band_is_found(table, table.position_of(span.first.value()), x + 1)
+      step_is_rate(table.formula_at(x), x, exact_tax(rules, x), exact_tax(rules, x + 1))
+    }
+  }
+}
+
+proof fn step_is_rate(formula: Formula, income: Int, tax: Ratio, next_tax: Ratio) {
+  require formula.value_at(income).equals(tax), formula.value_at(income + 1).equals(next_tax)
+  claim next_tax.minus(tax).equals(formula.rate().value())
+
+  (a, b) = (formula.value_at(income + 1), formula.value_at(income))
+  equal_operands(a, b, next_tax, tax)
+  prove a.minus(b).equals(formula.rate().value())
+  equals_is_transitive(next_tax.minus(tax), a.minus(b), formula.rate().value())
+}
+
+proof fn never_rises(table: TaxTable, span: Span, income: Int) {
+  require is_real_loss(table, span), span.has(income)
+  claim table.left_at(income + 1) <= table.left_at(income)
+
+  if span.has(span.first.value() + 1) {
+    at = table.position_of(span.first.value())
+    band_is_found(table, at, income)
+    band_is_found(table, at, income + 1)
+    steep_step(table.rounding, table.bands[at].formula, income)
+  }
+}
+
+proof fn steep_step(rounding: Rounding, tax: Formula, income: Int) {
+  require tax.slope.value() > tax.denominator.value()
+  claim rounding.left(income + 1, tax.value_at(income + 1))
+    <= rounding.left(income, tax.value_at(income))
+
+  step_is_near_rate(rounding, tax, income)
+}
+
 fn loss_on_leaving(table: TaxTable, at: Size) -> Span? {
   require at < table.bands.size
-  claim if result is some(span) { is_loss_at_ends(table, at, span) }
-  claim if table.bands[at].span.last is some(last) and is_loss(table, at, last.value()) {
+  claim if result is some(span) { is_real_loss(table, span) }
+  claim if table.bands[at].span.last is some(last) and is_loss(table, last.value()) {
     result is some(span) and span.has(last.value())
   }
 
   last = try table.bands[at].span.last
+  proof band_is_found(table, at, last.value())
+  proof band_is_found(table, at + 1, last.value() + 1)
   before = table.rounding.coins_left(last, table.bands[at].formula)
   after = table.rounding.coins_left(last.add_int(1), table.bands[at + 1].formula)
   if after.compare(before) < 0 { Span { first: last, last } } else { none }
@@ -108,16 +203,25 @@ fn loss_on_leaving(table: TaxTable, at: Size) -> Span? {
 
 fn losses_inside(table: TaxTable, at: Size) -> Span? {
   require at < table.bands.size
-  claim if result is some(span) { is_loss_at_ends(table, at, span) }
+  claim if result is some(span) { is_real_loss(table, span) }
   claim every income: Integer {
     x = income.value()
-    if is_loss(table, at, x) and table.bands[at].span.has(x + 1) {
+    if table.bands[at].span.has(x) and table.bands[at].span.has(x + 1) and is_loss(table, x) {
       result is some(span) and span.has(x)
     }
   }
 
   band = table.bands[at]
   left = table.rounding.left_after(band.formula)
+  prove every income: AnyIncome {
+    x = income.euros
+    if band.span.has(x) {
+      x >= 0 and table.position_of(x) == at and left.floor_at(x) == table.left_at(x)
+    }
+  } by {
+    band_is_found(table, at, income.euros)
+  }
+
   falling_part(left, band.span)
 }
 
@@ -130,8 +234,14 @@ spec fn falls_after(amount: Formula, span: Span, income: Int) -> Bool {
 // Returns the incomes from the first to the last after which the amount, rounded down, falls.
 fn falling_part(amount: Formula, span: Span) -> Span? {
   claim if result is some(part) {
-    falls_after(amount, span, part.first.value())
-      and (if part.last is some(last) { falls_after(amount, span, last.value()) })
+    amount.slope.negative
+      and part.has(part.first.value())
+      and falls_after(amount, span, part.first.value())
+      and if part.last is some(last) {
+        falls_after(amount, span, last.value())
+      } else {
+        span.last is none
+      }
   }
 
   claim every income: Integer {
@@ -144,7 +254,20 @@ fn falling_part(amount: Formula, span: Span) -> Span? {
   first = last_at_or_above(amount, amount.at(span.first).floor())
   end = span.last else return Span { first }
   if first.compare(end) >= 0 { return none }
-  Span { first, last: last_at_or_above(amount, amount.at(end).floor().add_int(1)) }
+  last = last_at_or_above(amount, amount.at(end).floor().add_int(1))
+  prove amount.floor_at(end.value()) <= amount.floor_at(first.value() + 1) by {
+    floor_never_rises(amount, first.value() + 1, end.value())
+  }
+
+  prove amount.floor_at(first.value() + 1) < amount.floor_at(first.value())
+  prove first.value() <= last.value()
+  prove every income: Integer {
+    if falls_after(amount, span, income.value()) { income.value() <= last.value() }
+  } by {
+    floor_never_rises(amount, income.value() + 1, end.value())
+  }
+
+  Span { first, last }
 }
 
 // Returns the last income at which a falling amount is at least this level.
@@ -155,4 +278,9 @@ fn last_at_or_above(amount: Formula, level: Integer) -> Integer {
   }
 
   floor_quotient(amount.offset.sub(level.mul(amount.denominator)), amount.slope.neg())
+}
+
+proof fn floor_never_rises(amount: Formula, lower: Int, higher: Int) {
+  require amount.slope.value() < 0, lower <= higher
+  claim amount.floor_at(higher) <= amount.floor_at(lower)
 }

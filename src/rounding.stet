@@ -93,3 +93,11 @@ pub proof fn equal_amounts_round_alike(rounding: Rounding, a: Ratio, b: Ratio) {
   equals_have_one_floor(a.times(scale), b.times(scale))
   equals_have_one_floor(whole(0).minus(a.times(scale)), whole(0).minus(b.times(scale)))
 }
+
+// One more euro changes a formula's rounded tax by its rate, give or take less than a coin.
+pub proof fn step_is_near_rate(rounding: Rounding, tax: Formula, income: Int) {
+  spec step = rounding.rounded(tax.value_at(income + 1)) - rounding.rounded(tax.value_at(income))
+  claim (step - 1) * tax.denominator.value()
+    < tax.slope.value() * rounding.coin.per_euro
+    < (step + 1) * tax.denominator.value()
+}
