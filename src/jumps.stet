@@ -1,29 +1,145 @@
 // Finds the sudden jumps in the tax owed.
 import big { Integer }
-import ./rounding { Rounding }
-import ./tax_table { TaxTable }
+import ./formula { Formula }
+import ./ratio { Ratio, whole }
+import ./rounding { Rounding, step_is_near_rate }
+import ./rules { Rule, exact_tax }
+import ./tax_table { TaxTable, band_is_found, income_has_a_band, tax_follows_rules }
 
 // The tax, in coins, is `before` at this income and `after` at one euro more.
 pub data Jump { income: Integer, before: Integer, after: Integer }
 
-// Inside a band, one more euro changes the tax by the band's rate, rounded either down or up. A
-// jump is a rise or a drop at a boundary that's steeper than that, for the bands on both sides.
+// True if one more euro than this income changes the tax more steeply than the rate of either
+// income's band could.
+pub spec fn is_jump(table: TaxTable, income: Int) -> Bool {
+  change = table.tax_at(income + 1) - table.tax_at(income)
+  income >= 0
+    and is_steeper(change, table.formula_at(income), table.rounding)
+    and is_steeper(change, table.formula_at(income + 1), table.rounding)
+}
+
+// True if a rise or a drop of this many coins goes a whole coin or more beyond the formula's rate.
+spec fn is_steeper(change: Int, tax: Formula, rounding: Rounding) -> Bool {
+  rate = Ratio { top: tax.slope.value() * rounding.coin.per_euro, bottom: tax.denominator.value() }
+  change > 0 and not whole(change - 1).is_below(rate)
+    or change < 0 and not rate.is_below(whole(change + 1))
+}
+
+spec fn Jump.is_in(self, table: TaxTable) -> Bool {
+  x = @income.value()
+  is_jump(table, x) and @before.value() == table.tax_at(x) and @after.value() == table.tax_at(x + 1)
+}
+
+// Only the boundaries are tried, since inside a band one more euro changes the tax by the band's
+// rate, rounded either down or up.
 pub fn find_jumps(table: TaxTable) -> List<Jump> {
-  down = Rounding { ..table.rounding, direction: :down }
-  up = Rounding { ..table.rounding, direction: :up }
+  claim every jump in result { jump.is_in(table) }
+  claim every income: Integer {
+    if is_jump(table, income.value()) {
+      any jump in result { jump.income.value() == income.value() }
+    }
+  } by {
+    jumps_are_at_boundaries(table, income.value())
+  }
+
   var jumps = List<Jump>()
   for at in 1..table.bands.size {
-    next = table.bands[at].span.first
-    income = next.sub_int(1)
-    (before, after) = (table.tax(income), table.tax(next))
-    change = after.sub(before)
-    sides = table.bands[at - 1..at + 1]
-    is_rise =
-      change.sign() > 0 and sides.all(band => change.compare(up.coins(band.formula.rate())) > 0)
-    is_drop =
-      change.sign() < 0 and sides.all(band => change.compare(down.coins(band.formula.rate())) < 0)
-    if is_rise or is_drop { jumps.push(Jump { income, before, after }) }
+    invariant every jump in jumps { jump.is_in(table) }
+    invariant every done in 1..at {
+      x = table.bands[done].span.first.value() - 1
+      if is_jump(table, x) {
+        any jump in jumps { jump.income.value() == x }
+      }
+    }
+
+    if jump_into(table, at) is some(jump) { jumps.push(jump) }
   }
 
   jumps
+}
+
+fn jump_into(table: TaxTable, at: Size) -> Jump? {
+  require 1 <= at < table.bands.size
+
+  spec x = table.bands[at].span.first.value() - 1
+  claim (result is not none) == is_jump(table, x)
+  claim if result is some(jump) { jump.income.value() == x and jump.is_in(table) }
+
+  proof band_is_found(table, at - 1, x)
+  proof band_is_found(table, at, x + 1)
+  next = table.bands[at].span.first
+  income = next.sub_int(1)
+  (before, after) = (table.tax(income), table.tax(next))
+  change = after.sub(before)
+  sides = table.bands[at - 1..at + 1]
+  if sides.all(band => outruns(change, band.formula, table.rounding)) {
+    Jump { income, before, after }
+  } else {
+    none
+  }
+}
+
+// True if the formula's rate can't account for this change, whichever way it's rounded.
+fn outruns(change: Integer, tax: Formula, rounding: Rounding) -> Bool {
+  claim result == is_steeper(change.value(), tax, rounding)
+
+  highest = Rounding { ..rounding, direction: :up }.coins(tax.rate())
+  lowest = Rounding { ..rounding, direction: :down }.coins(tax.rate())
+  spec rate = tax.slope.value() * rounding.coin.per_euro
+  spec d = tax.denominator.value()
+  prove lowest.value() * d <= rate < (lowest.value() + 1) * d
+  prove (highest.value() - 1) * d < rate <= highest.value() * d
+  prove (change.value() > highest.value()) == ((change.value() - 1) * d >= rate)
+  prove (change.value() < lowest.value()) == ((change.value() + 1) * d <= rate)
+  change.sign() > 0 and change.compare(highest) > 0
+    or change.sign() < 0 and change.compare(lowest) < 0
+}
+
+proof fn jumps_are_at_boundaries(table: TaxTable, income: Int) {
+  claim if is_jump(table, income) {
+    at = table.position_of(income) + 1
+    at < table.bands.size and table.bands[at].span.first.value() == income + 1
+  }
+
+  if income >= 0 {
+    income_has_a_band(table, income)
+    band_is_found(table, table.position_of(income), income + 1)
+    step_is_near_rate(table.rounding, table.formula_at(income), income)
+  }
+}
+
+// A jump's two amounts are what the original rules give, and they differ.
+pub proof fn jumps_follow_rules(rules: [Rule], rounding: Rounding, income: Integer, next: Integer) {
+  require rules.size > 0, not income.negative, next.value() == income.value() + 1
+
+  spec x = income.value()
+  spec before = rounding.rounded(exact_tax(rules, x))
+  spec after = rounding.rounded(exact_tax(rules, x + 1))
+  claim if TaxTable.new(rules, rounding) returns table {
+    every jump in find_jumps(table) {
+      if jump.income.value() == x {
+        jump.before.value() == before and jump.after.value() == after and before != after
+      }
+    }
+  }
+
+  if TaxTable.new(rules, rounding) returns table {
+    tax_follows_rules(table, rules, income)
+    tax_follows_rules(table, rules, next)
+  }
+}
+
+// Nobody is taken by surprise. Where no band has a rate under 0% or over 100%, any fall in the tax
+// is noted, and so is any rise that's more than the extra euro itself.
+pub proof fn no_cliff_is_hidden(table: TaxTable, income: Integer) {
+  require not income.negative
+  require every band in table.bands {
+    0 <= band.formula.slope.value() <= band.formula.denominator.value()
+  }
+
+  spec x = income.value()
+  spec change = table.tax_at(x + 1) - table.tax_at(x)
+  claim if change < 0 or change > table.rounding.coin.per_euro {
+    any jump in find_jumps(table) { jump.income.value() == x }
+  }
 }
