@@ -156,6 +156,10 @@ pub fn Formula.stays_below(self, other: Formula, edit span: Span) -> Bool {
     if span.has(x) { result == @value_at(x).is_below(other.value_at(x)) }
   }
 
+  claim if span.last is some(last) and (old span).has(last.value() + 1) {
+    result != @value_at(last.value() + 1).is_below(other.value_at(last.value() + 1))
+  }
+
   // This amount is below the other wherever slope × income < gap.
   slope = @slope.mul(other.denominator).sub(other.slope.mul(@denominator))
   gap = other.offset.mul(@denominator).sub(@offset.mul(other.denominator))
@@ -167,6 +171,10 @@ fn product_stays_below(slope: Integer, gap: Integer, edit span: Span) -> Bool {
   claim span.is_start_of(old span)
   claim every income: Integer {
     if span.has(income.value()) { result == (slope.value() * income.value() < gap.value()) }
+  }
+
+  claim if span.last is some(last) and (old span).has(last.value() + 1) {
+    result != (slope.value() * (last.value() + 1) < gap.value())
   }
 
   is_below = slope.mul(span.first).compare(gap) < 0
