@@ -34,10 +34,15 @@ pub spec fn Rounding.rounded(self, amount: Ratio) -> Int {
 pub fn Rounding.coins(self, amount: Fraction) -> Integer {
   claim result.value() == @rounded(amount.value())
 
-  // Rounding never moves the tax by as much as one coin.
-  claim -amount.denominator.value()
-    < result.value() * amount.denominator.value() - amount.numerator.value() * @coin.per_euro
-    < amount.denominator.value()
+  // Rounding never moves the tax by as much as one coin, and never the wrong way, even for a
+  // refund.
+  spec one_coin = amount.denominator.value()
+  spec added = result.value() * one_coin - amount.numerator.value() * @coin.per_euro
+  claim match @direction {
+    :nearest => -one_coin < 2 * added <= one_coin
+    :down => -one_coin < added <= 0
+    :up => 0 <= added < one_coin
+  }
 
   doubled = amount.numerator.mul_int(2 * @coin.per_euro)
   floor_quotient(doubled.add(@bias(amount.denominator)), amount.denominator.mul_int(2))
