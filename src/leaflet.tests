@@ -97,3 +97,25 @@ test "a switch made of min and max isn't mistaken for a curve" {
             101  and up  income × 0.5
     """)
 }
+
+fn refusal_of(rules: Str) -> Text {
+  _ = write(parse("household \"A\": n = 1  household \"B\": n = 0  {rules}")) catch NoTable(e) {
+    return "{e.household} at {e.cause.income}: {e.cause.rule}, {e.cause.obstacle.name}"
+  }
+
+  "accepted"
+}
+
+test refusal_of {
+  "tax = income * income"                              => "A at 0: tax, varying_product"
+  "tax = if n = 0 then 1 / (income + 1) else 0"        => "B at 0: tax, varying_divisor"
+  "tax = income * max(1, income - 1 000 000 000 000)"  => "A at 1000000000002: tax, varying_product"
+  "tax = if income = 7 then 1 / (income - 7) else 0"   => "A at 7: tax, zero_divisor"
+  "tax = if income * income > 4 then 1 else 0"         => "A at 0: tax, varying_product"
+  "unused = income * income  tax = 0"                  => "A at 0: unused, varying_product"
+  "each = income / n  tax = if n > 0 then each else 0" => "B at 0: each, zero_divisor"
+  "tax = if n > 0 then income / n else 0"              => "accepted"
+  "tax = if n > 0 and income / n > 5 then 1 else 0"    => "accepted"
+  "tax = if n = 0 or income / n > 5 then 1 else 0"     => "accepted"
+  "tax = if income = 7 then income * income else 0"    => "accepted"
+}
