@@ -35,3 +35,4 @@
   a test such as `if children > 0` has to be in the same rule as the division that it protects.
 - A rule that nests 1 000 levels deep, or chains about 4 000 operations, is refused, since it could
   overflow the stack. Splitting it into several rules lifts that limit.
+- A scale of more than 50 000 brackets is refused for the same reason. Several scales can be added.

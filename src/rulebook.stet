@@ -23,6 +23,9 @@ const keywords: List<Text> = [
   "and", "or",
 ]
 
+// Each bracket takes a level of the stack when its scale is applied.
+const max_brackets = 50_000
+
 // The result has at least one household, and its last rule is the tax.
 pub fn parse(text: Str) -> Rulebook {
   // French word processors and keyboards put no-break spaces in numbers, and before % and a colon.
@@ -127,6 +130,10 @@ fn read_brackets(edit input: Scanner) -> List<Bracket> {
   var brackets = List<Bracket>()
   while is_at_number(edit input) or brackets.is_empty() {
     start = input.offset()
+    if brackets.size == max_brackets {
+      fail input.error("there are too many brackets, so split them into several scales")
+    }
+
     rate = read_number(edit input)
     if not input.text_since(start).ends_with("%") {
       fail input.error_at(start, "a rate needs a % sign")

@@ -39,3 +39,18 @@ code=0
 long_rule 500000 | "$PROGRAM" - > out 2> err || code=$?
 test "$code" = 1
 grep -qF 'is too long' err
+
+# A scale of $1 brackets, applied to an amount that's above them all. 400 000 would overflow the stack.
+long_scale() {
+  echo 'household "A" brackets scale'
+  seq "$1" | sed 's/.*/10% above &/'
+  echo 'tax = scale(1 000 001)'
+}
+
+long_scale 50000 | "$PROGRAM" - > out
+grep -qF 'and up  100 000' out
+
+code=0
+long_scale 400000 | "$PROGRAM" - > out 2> err || code=$?
+test "$code" = 1
+grep -qF 'line 50002, column 1: there are too many brackets' err
