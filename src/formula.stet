@@ -191,7 +191,4 @@ pub proof fn same_figures_agree(a: Formula, b: Formula, income: Integer) {
 
   prove a.deduction().value().top == -a.offset.value()
   prove b.deduction().value().top == -b.offset.value()
-  prove a.is_same_as(b)
-    == (a.rate().value().equals(b.rate().value())
-      and a.deduction().value().equals(b.deduction().value()))
 }

@@ -44,7 +44,6 @@ pub fn find_jumps(table: TaxTable) -> List<Jump> {
 
   var jumps = List<Jump>()
   for at in 1..table.bands.size {
-    invariant every jump in jumps { jump.is_in(table) }
     invariant every done in 1..at {
       x = table.bands[done].span.first.value() - 1
       if is_jump(table, x) {
@@ -104,6 +103,8 @@ proof fn jumps_are_at_boundaries(table: TaxTable, income: Int) {
   if income >= 0 {
     income_has_a_band(table, income)
     band_is_found(table, table.position_of(income), income + 1)
+
+    // Inside a band, rounding can't take the change a whole coin away from the rate.
     step_is_near_rate(table.rounding, table.formula_at(income), income)
   }
 }

@@ -52,7 +52,6 @@ pub fn find_losses(table: TaxTable) -> List<Span> {
 
   var losses = List<Span>()
   for at in 0..table.bands.size {
-    invariant every span in losses { is_real_loss(table, span) }
     invariant every done in 0..at {
       every income: Integer {
         if table.bands[done].span.has(income.value()) and is_loss(table, income.value()) {
@@ -66,6 +65,98 @@ pub fn find_losses(table: TaxTable) -> List<Span> {
   }
 
   losses
+}
+
+fn loss_on_leaving(table: TaxTable, at: Size) -> Span? {
+  require at < table.bands.size
+  claim if result is some(span) { is_real_loss(table, span) }
+  claim if table.bands[at].span.last is some(last) and is_loss(table, last.value()) {
+    result is some(span) and span.has(last.value())
+  }
+
+  last = try table.bands[at].span.last
+  proof band_is_found(table, at, last.value())
+  proof band_is_found(table, at + 1, last.value() + 1)
+  before = table.rounding.coins_left(last, table.bands[at].formula)
+  after = table.rounding.coins_left(last.add_int(1), table.bands[at + 1].formula)
+  if after.compare(before) < 0 { Span { first: last, last } } else { none }
+}
+
+fn losses_inside(table: TaxTable, at: Size) -> Span? {
+  require at < table.bands.size
+  claim if result is some(span) { is_real_loss(table, span) }
+  claim every income: Integer {
+    x = income.value()
+    if table.bands[at].span.has(x) and table.bands[at].span.has(x + 1) and is_loss(table, x) {
+      result is some(span) and span.has(x)
+    }
+  }
+
+  band = table.bands[at]
+  left = table.rounding.left_after(band.formula)
+  prove every income: AnyIncome {
+    x = income.euros
+    if band.span.has(x) {
+      x >= 0 and table.position_of(x) == at and left.floor_at(x) == table.left_at(x)
+    }
+  } by {
+    band_is_found(table, at, income.euros)
+  }
+
+  falling_part(left, band.span)
+}
+
+spec fn falls_after(amount: Formula, span: Span, income: Int) -> Bool {
+  span.has(income)
+    and span.has(income + 1)
+    and amount.floor_at(income + 1) < amount.floor_at(income)
+}
+
+// Returns the incomes from the first to the last after which the amount, rounded down, falls.
+fn falling_part(amount: Formula, span: Span) -> Span? {
+  claim if result is some(part) {
+    amount.slope.negative
+      and part.has(part.first.value())
+      and falls_after(amount, span, part.first.value())
+      and if part.last is some(last) {
+        falls_after(amount, span, last.value())
+      } else {
+        span.last is none
+      }
+  }
+
+  claim every income: Integer {
+    if falls_after(amount, span, income.value()) {
+      result is some(part) and part.has(income.value())
+    }
+  }
+
+  if not amount.slope.negative { return none }
+  first = last_at_or_above(amount, amount.at(span.first).floor())
+  end = span.last else return Span { first }
+  if first.compare(end) >= 0 { return none }
+  last = last_at_or_above(amount, amount.at(end).floor().add_int(1))
+  prove amount.floor_at(end.value()) <= amount.floor_at(first.value() + 1) by {
+    floor_never_rises(amount, first.value() + 1, end.value())
+  }
+
+  prove every income: Integer {
+    if falls_after(amount, span, income.value()) { income.value() <= last.value() }
+  } by {
+    floor_never_rises(amount, income.value() + 1, end.value())
+  }
+
+  Span { first, last }
+}
+
+// Returns the last income at which a falling amount is at least this level.
+fn last_at_or_above(amount: Formula, level: Integer) -> Integer {
+  require amount.slope.negative
+  claim every income: AnyIncome {
+    (income.euros <= result.value()) == (amount.floor_at(income.euros) >= level.value())
+  }
+
+  floor_quotient(amount.offset.sub(level.mul(amount.denominator)), amount.slope.neg())
 }
 
 // The same promise in terms of the original rules, with no mention of bands: wherever they leave
@@ -142,7 +233,6 @@ pub proof fn stretch_has_its_rate(
 
   if TaxTable.new(rules, rounding) returns table {
     tax_follows_rules(table, rules, income)
-    tax_follows_rules(table, rules, next)
     prove every span in find_losses(table) {
       if span.has(x) and span.has(span.first.value() + 1) {
         rate = table.formula_at(span.first.value()).rate().value()
@@ -150,7 +240,6 @@ pub proof fn stretch_has_its_rate(
       }
     } by {
       band_is_found(table, table.position_of(span.first.value()), x)
-      band_is_found(table, table.position_of(span.first.value()), x + 1)
       step_is_rate(table.formula_at(x), x, exact_tax(rules, x), exact_tax(rules, x + 1))
     }
   }
@@ -162,8 +251,6 @@ proof fn step_is_rate(formula: Formula, income: Int, tax: Ratio, next_tax: Ratio
 
   (a, b) = (formula.value_at(income + 1), formula.value_at(income))
   equal_operands(a, b, next_tax, tax)
-  prove a.minus(b).equals(formula.rate().value())
-  equals_is_transitive(next_tax.minus(tax), a.minus(b), formula.rate().value())
 }
 
 proof fn never_rises(table: TaxTable, span: Span, income: Int) {
@@ -184,100 +271,6 @@ proof fn steep_step(rounding: Rounding, tax: Formula, income: Int) {
     <= rounding.left(income, tax.value_at(income))
 
   step_is_near_rate(rounding, tax, income)
-}
-
-fn loss_on_leaving(table: TaxTable, at: Size) -> Span? {
-  require at < table.bands.size
-  claim if result is some(span) { is_real_loss(table, span) }
-  claim if table.bands[at].span.last is some(last) and is_loss(table, last.value()) {
-    result is some(span) and span.has(last.value())
-  }
-
-  last = try table.bands[at].span.last
-  proof band_is_found(table, at, last.value())
-  proof band_is_found(table, at + 1, last.value() + 1)
-  before = table.rounding.coins_left(last, table.bands[at].formula)
-  after = table.rounding.coins_left(last.add_int(1), table.bands[at + 1].formula)
-  if after.compare(before) < 0 { Span { first: last, last } } else { none }
-}
-
-fn losses_inside(table: TaxTable, at: Size) -> Span? {
-  require at < table.bands.size
-  claim if result is some(span) { is_real_loss(table, span) }
-  claim every income: Integer {
-    x = income.value()
-    if table.bands[at].span.has(x) and table.bands[at].span.has(x + 1) and is_loss(table, x) {
-      result is some(span) and span.has(x)
-    }
-  }
-
-  band = table.bands[at]
-  left = table.rounding.left_after(band.formula)
-  prove every income: AnyIncome {
-    x = income.euros
-    if band.span.has(x) {
-      x >= 0 and table.position_of(x) == at and left.floor_at(x) == table.left_at(x)
-    }
-  } by {
-    band_is_found(table, at, income.euros)
-  }
-
-  falling_part(left, band.span)
-}
-
-spec fn falls_after(amount: Formula, span: Span, income: Int) -> Bool {
-  span.has(income)
-    and span.has(income + 1)
-    and amount.floor_at(income + 1) < amount.floor_at(income)
-}
-
-// Returns the incomes from the first to the last after which the amount, rounded down, falls.
-fn falling_part(amount: Formula, span: Span) -> Span? {
-  claim if result is some(part) {
-    amount.slope.negative
-      and part.has(part.first.value())
-      and falls_after(amount, span, part.first.value())
-      and if part.last is some(last) {
-        falls_after(amount, span, last.value())
-      } else {
-        span.last is none
-      }
-  }
-
-  claim every income: Integer {
-    if falls_after(amount, span, income.value()) {
-      result is some(part) and part.has(income.value())
-    }
-  }
-
-  if not amount.slope.negative { return none }
-  first = last_at_or_above(amount, amount.at(span.first).floor())
-  end = span.last else return Span { first }
-  if first.compare(end) >= 0 { return none }
-  last = last_at_or_above(amount, amount.at(end).floor().add_int(1))
-  prove amount.floor_at(end.value()) <= amount.floor_at(first.value() + 1) by {
-    floor_never_rises(amount, first.value() + 1, end.value())
-  }
-
-  prove amount.floor_at(first.value() + 1) < amount.floor_at(first.value())
-  prove first.value() <= last.value()
-  prove every income: Integer {
-    if falls_after(amount, span, income.value()) { income.value() <= last.value() }
-  } by {
-    floor_never_rises(amount, income.value() + 1, end.value())
-  }
-
-  Span { first, last }
-}
-
-// Returns the last income at which a falling amount is at least this level.
-fn last_at_or_above(amount: Formula, level: Integer) -> Integer {
-  require amount.slope.negative
-  claim every income: AnyIncome {
-    (income.euros <= result.value()) == (amount.floor_at(income.euros) >= level.value())
-  }
-
-  floor_quotient(amount.offset.sub(level.mul(amount.denominator)), amount.slope.neg())
 }
 
 proof fn floor_never_rises(amount: Formula, lower: Int, higher: Int) {

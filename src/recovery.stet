@@ -76,12 +76,7 @@ fn first_to_reach(amount: Formula, target: Integer, span: Span) -> Integer? {
   var short = copy span
   if not amount.stays_below(level, edit short) { return span.first }
   last = try short.last
-  if span.last is some(end) and end.compare(last) == 0 { return none }
-  found = last.add_int(1)
-  prove span.has(found.value())
-  prove not amount.value_at(found.value()).is_below(level.value_at(found.value()))
-  prove amount.floor_at(found.value()) >= target.value()
-  found
+  if span.last is some(end) and end.compare(last) == 0 { none } else { last.add_int(1) }
 }
 
 proof fn below_whole(amount: Ratio, level: Int) {
