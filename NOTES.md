@@ -7,6 +7,10 @@
   itself slides with income? It's refused, and never approximated.
 - **Is a refund of exactly half a euro rounded toward the household or the treasury?** A half always
   goes toward more tax, so 0.50 owed becomes 1, and 0.50 refunded becomes 0.
+- **Should the rate of a band that has just one income count in judging a jump?** It does. So
+  `if income = 7 then 100 * income - 650 else 0` has no jump from 6 to 7, though
+  `if income = 7 then 50 else 0`, which is the same tax, has one. Both report the loss. Ignoring
+  that rate would note a jump wherever a bracket one euro wide is steeper than its neighbors.
 
 ## Rules that must always hold
 1. For any whole income, the table gives me exactly the tax that the original rules give.

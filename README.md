@@ -65,21 +65,42 @@ makes a curve. It's refused, with its line, the household and the income.
 
 ## What's proved
 These hold for any rules that have been read and accepted, and for whole incomes of any size:
-- The table's tax is exactly the tax that the rules give, rounded once at the end.
-- Every income from zero up is in exactly one band.
-- Each band starts at an income where the formula of the band before would be wrong, so neighbors
-  never have the same formula.
-- Every income at which one more euro leaves less is found, by itself or inside a stretch. Each
-  point that's found, and each end of a stretch, really is such an income.
-- There's a worked example for the last income below each boundary, and for the first above it.
+- **The table.** Its tax is exactly the tax that the rules give, rounded once at the end. Every
+  income from zero up is in exactly one band. Each band starts at an income where the formula of the
+  band before would be wrong, so neighbors never have the same rate and deduction.
+- **Rounding** moves the tax by less than the euro or cent that it rounds to, in the direction that
+  was asked for. To the nearest, it moves it by at most half, and a half goes up.
+- **Losses.** Every income at which one more euro leaves less is found, by itself or inside a
+  stretch. By the original rules, each single point and each end of a stretch really is such an
+  income. Inside a stretch, what's left never rises, and each extra euro is taxed before rounding at
+  the stretch's one rate, which is over 100%.
+- **The income that makes up for a loss** is the first higher one that leaves at least as much as
+  where the loss starts. If none is found, there's none.
+- **Sudden jumps.** One is found at exactly those incomes where one more euro makes the rounded tax
+  rise or drop by at least a whole euro or cent (whichever it rounds to) beyond the rates of both
+  incomes' bands. The tax on each side is the rules' tax. In a table whose rates are all from 0% to
+  100%, that takes in every drop, and every rise of more than one euro.
+- **Worked examples.** There's one for the last income below each boundary, and one for the first
+  above it. Each has the amount that every rule gives, and its band's formula, which comes to the
+  rules' tax.
 
-What the rules mean is defined in src/rules.stet, and rounding in src/rounding.stet.
+The proofs start from the rules as they were read, whose meaning is defined in src/rules.stet, with
+rounding in src/rounding.stet. They stop at the numbers that src/leaflet.stet is given to print.
+They rely on the claims of Stet's `big` library, and say nothing of a run that's refused, panics or
+doesn't finish.
 
 ## What's only tested
-- Reading the rules file, and writing the results as text, with every figure unrounded.
-- That valid rules are accepted, and that the program finishes.
-- Which boundaries are sudden jumps, and the income that makes up for a loss.
-- That what's left never rises inside a reported stretch.
+- Reading the rules file, and giving each household its own facts.
+- Writing the leaflet: the sentence on how to round, that each figure is in its place and unrounded,
+  and the figures that are worked out as it's written, such as the size of a jump.
+- That no jump or loss is listed twice, and that a loss across a boundary has its own line.
+- That valid rules are accepted, that a refusal prints no leaflet, and that the program finishes.
 
-The tests make up rules files, read the printed leaflets back, and compare them with a separate
-model, one income at a time. That cancelling a fraction leaves no remainder is checked on every call.
+The tests make up rules files (src/samples.tests) with up to three households, every operator and
+comparison, and all six roundings. They read the printed leaflets back as the public would
+(src/printed.tests), and compare every figure with a separate model (src/model.tests). That's done
+at the lowest incomes, around every boundary, inside every band, and at incomes up to 10^20.
+
+## What's checked as it runs
+Cancelling a fraction has to leave no remainder, and a rule can only use the rules above it. If a
+bug broke either, the program would stop with no leaflet.
