@@ -10,7 +10,7 @@
 - **Should the rate of a band that has just one income count in judging a jump?** It does. So
   `if income = 7 then 100 * income - 650 else 0` has no jump from 6 to 7, though
   `if income = 7 then 50 else 0`, which is the same tax, has one. Both report the loss. Ignoring
-  that rate would note a jump wherever a bracket one euro wide is steeper than its neighbors.
+  that rate would call a steep slope a jump, as in `min(60, max(0, 100 * (income - 6.5)))`.
 
 ## Rules that must always hold
 1. For any whole income, the table gives me exactly the tax that the original rules give.
