@@ -33,6 +33,12 @@ test "a file from a French word processor is read" {
   expect tax_in(text, 0, 0) == "6.66"
 }
 
+test "a comment ends at a word processor's line break" {
+  line_break = each("\r", "\u{b}", "\u{2028}")
+  scale = "brackets scale\n10% above 0  # the lower rate{line_break}30% above 1 000\n"
+  expect tax_in("household \"A\"\n{scale}tax = scale(income)\n", 0, 2_000) == "400"
+}
+
 // The text follows a line that has a household.
 fn mistake_in(text: Str) -> Text {
   _ = parse("household \"A\": shares = 1\n{text}") catch e {
