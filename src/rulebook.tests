@@ -1,4 +1,7 @@
 import big { Integer }
+import random
+import ./leaflet
+import ./samples { make_sample }
 import ./tax_table { TaxTable }
 
 const income_tax: [u8] = embed "../examples/income-tax.rules"
@@ -37,6 +40,36 @@ test "a comment ends at a word processor's line break" {
   line_break = each("\r", "\u{b}", "\u{2028}")
   scale = "brackets scale\n10% above 0  # the lower rate{line_break}30% above 1 000\n"
   expect tax_in("household \"A\"\n{scale}tax = scale(income)\n", 0, 2_000) == "400"
+}
+
+// These are all the ways to end a line that Unicode lists.
+const line_endings: List<Text> = [
+  "\n",
+  "\r\n",
+  "\r",
+  "\u{b}",
+  "\u{c}",
+  "\u{85}",
+  "\u{2028}",
+  "\u{2029}",
+]
+
+test "comments and line endings change neither a leaflet nor a mistake's line" (seed: u64) {
+  plain = make_sample(seed).text
+  comments = ["", " ", "#", " # + 1", "# \"20% above 5\", à revoir # tax = 0"]
+  var rng = random.new(seed), commented = ""
+  for line in plain.lines() {
+    commented.add(line + comments[rng.below(comments.size)])
+    commented.add(line_endings[rng.below(line_endings.size)])
+  }
+
+  expect leaflet.write(parse(commented)) == leaflet.write(parse(plain))
+  _ = parse("{commented}?") catch e {
+    expect (e.line, e.column) == (plain.lines().size + 1, 1)
+    return
+  }
+
+  panic("the mistake wasn't found")
 }
 
 // The text follows a line that has a household.
