@@ -44,7 +44,8 @@ have no table, 2 for a wrong command line or an unreadable file, and 3 if the ou
     rebate = if income <= 20 000 then 200 else 0      # a rebate
     tax = max(0, capped - rebate)
 
-- The file is UTF-8. Line breaks are free, and `#` starts a comment.
+- The file is UTF-8. Line breaks are free, and `#` starts a comment, which ends with its line. Any
+  line ending will do, including a word processor's.
 - **`title`** and **`round`** are optional. Round `to the nearest`, `down to the` or `up to the`
   `euro` or `cent`. The default is to the nearest euro.
 - **Households** go above the rules. Each gives a number for the same facts, separated by commas.

@@ -28,8 +28,7 @@ const max_brackets = 50_000
 
 // The result has at least one household, and its last rule is the tax.
 pub fn parse(text: Str) -> Rulebook {
-  // French word processors and keyboards put no-break spaces in numbers, and before % and a colon.
-  plain = text.trim_prefix("\u{feff}").replace("\u{a0}", " ").replace("\u{202f}", " ")
+  plain = with_plain_spacing(text.trim_prefix("\u{feff}"))
   var reader = Reader {
     input: scan.new(plain, scan.Comments { line: "#" }),
     lines: scan.LineIndex.new(plain),
@@ -47,6 +46,21 @@ pub fn parse(text: Str) -> Rulebook {
   }
 
   reader.book
+}
+
+// The scanner only knows ASCII spaces, and only ends a comment at a line feed.
+fn with_plain_spacing(text: Str) -> Text {
+  var plain = ""
+  for character in text.replace("\r\n", "\n").chars {
+    plain.push_char(match character {
+      // French word processors put no-break spaces in numbers, and before % and a colon.
+      '\u{a0}' | '\u{202f}' => ' '
+      '\r' | '\u{b}' | '\u{c}' | '\u{85}' | '\u{2028}' | '\u{2029}' => '\n'
+      else => character
+    })
+  }
+
+  plain
 }
 
 type Reader {
