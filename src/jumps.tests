@@ -13,6 +13,15 @@ test jumps_in {
   "if income = 7 then 5 else 0"                         => ["6: 0 to 5", "7: 5 to 0"]
 }
 
+test "a steep formula for just one income doesn't hide a jump" {
+  expect jumps_in("if income = 7 then 100 * income - 650 else 0") == ["6: 0 to 50", "7: 50 to 0"]
+  expect jumps_in("if income = 7 then 650 - 100 * income else 0") == ["6: 0 to -50", "7: -50 to 0"]
+
+  // None of these rates is over 100%. The steep one comes from multiplying by the switch.
+  expect jumps_in("min(1, max(0, income - 10 000)) * min(income, 10 002) / 2")
+    == ["10000: 0 to 5001"]
+}
+
 test "a step that rounding hides isn't a jump" {
   tax = "if income > 100 then 0.25 else 0"
   expect jumps_in(tax).is_empty()
