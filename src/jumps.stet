@@ -144,3 +144,42 @@ pub proof fn no_cliff_is_hidden(table: TaxTable, income: Integer) {
     any jump in find_jumps(table) { jump.income.value() == x }
   }
 }
+
+// Nor can any rate hide a cliff. A boundary is noted if the tax stands out there, judging by
+// nothing but what's owed at the incomes around it.
+pub proof fn no_rate_hides_a_cliff(table: TaxTable, at: Size) {
+  require 1 <= at < table.bands.size
+
+  spec x = table.bands[at].span.first.value() - 1
+  claim if stands_out(table, x, 1) or stands_out(table, x, -1) {
+    any jump in find_jumps(table) { jump.income.value() == x }
+  }
+
+  band_is_found(table, at - 1, x - 1)
+  band_is_found(table, at - 1, x)
+  band_is_found(table, at, x + 1)
+  band_is_found(table, at, x + 2)
+  change = table.tax_at(x + 1) - table.tax_at(x)
+  steeper_than_a_step(change, table.bands[at - 1].formula, table.rounding, x - 1)
+  steeper_than_a_step(change, table.bands[at].formula, table.rounding, x + 1)
+  prove if stands_out(table, x, 1) or stands_out(table, x, -1) { is_jump(table, x) }
+  prove table.bands[at].span.first.sub_int(1).value() == x
+}
+
+// True if one more euro moves the tax in this direction by more than a euro, and by at least two
+// coins more than the euro before it or the euro after it does. Rounding can account for one coin.
+spec fn stands_out(table: TaxTable, income: Int, sign: Int) -> Bool {
+  step = sign * (table.tax_at(income + 1) - table.tax_at(income))
+  step > table.rounding.coin.per_euro
+    and (income == 0 or step >= sign * (table.tax_at(income) - table.tax_at(income - 1)) + 2)
+    and step >= sign * (table.tax_at(income + 2) - table.tax_at(income + 1)) + 2
+}
+
+proof fn steeper_than_a_step(change: Int, tax: Formula, rounding: Rounding, income: Int) {
+  spec step = rounding.rounded(tax.value_at(income + 1)) - rounding.rounded(tax.value_at(income))
+  claim if change > 0 and change >= step + 2 or change < 0 and change <= step - 2 {
+    is_steeper(change, tax, rounding)
+  }
+
+  step_is_near_rate(rounding, tax, income)
+}
