@@ -7,10 +7,11 @@
   itself slides with income? It's refused, and never approximated.
 - **Is a refund of exactly half a euro rounded toward the household or the treasury?** A half always
   goes toward more tax, so 0.50 owed becomes 1, and 0.50 refunded becomes 0.
-- **Should the rate of a band that has just one income count in judging a jump?** It does. So
-  `if income = 7 then 100 * income - 650 else 0` has no jump from 6 to 7, though
-  `if income = 7 then 50 else 0`, which is the same tax, has one. Both report the loss. Ignoring
-  that rate would call a steep slope a jump, as in `min(60, max(0, 100 * (income - 6.5)))`.
+- **Is a very steep band of a few incomes a sudden jump?** It isn't, if it has two incomes or more.
+  So `5 000 * min(1, max(0, income / shares - 10 000))` has a jump of 5 000 for one share, but none
+  for two, where the tax goes 0, 2 500, 5 000. Such a rise is still reported as a loss, but such a
+  drop is only seen in the table. The alternative is to note every band beyond some rate, which the
+  office would have to choose.
 
 ## Rules that must always hold
 1. For any whole income, the table gives me exactly the tax that the original rules give.
@@ -31,7 +32,7 @@
 - Rounding up is toward more tax and rounding down is toward less, even for a refund.
 - Jumps and losses are judged on the rounded tax, since that's what is paid.
 - A sudden jump is a rise or a drop in tax at a boundary that's steeper than one euro could cause in
-  either of its two bands.
+  either of its two bands. A band of one income can cause a rise or a drop of one euro at most.
 - Earning one more euro and being left with the same isn't a loss.
 - Losses inside a band whose rate is over 100% are reported as one stretch, from the first to the
   last. Rounding can leave some euros in it level. A loss across a boundary has its own line.

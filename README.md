@@ -79,8 +79,11 @@ These hold for any rules that have been read and accepted, and for whole incomes
   where the loss starts. If none is found, there's none.
 - **Sudden jumps.** One is found at exactly those incomes where one more euro makes the rounded tax
   rise or drop by at least a whole euro or cent (whichever it rounds to) beyond the rates of both
-  incomes' bands. The tax on each side is the rules' tax. In a table whose rates are all from 0% to
-  100%, that takes in every drop, and every rise of more than one euro.
+  incomes' bands. The rate of a band that has just one income counts for at most 100%, up or down.
+  The tax on each side is the rules' tax. In a table whose rates are all from 0% to 100%, that takes
+  in every drop, and every rise of more than one euro. In any table, it takes in every boundary where
+  the tax moves by more than a euro, and by at least two euros or cents more than it does over the
+  euro before and over the euro after. A steep rise or drop inside a band is never a jump.
 - **Worked examples.** There's one for the last income below each boundary, and one for the first
   above it. Each has the amount that every rule gives, and its band's formula, which comes to the
   rules' tax.

@@ -1,5 +1,6 @@
 // Finds the sudden jumps in the tax owed.
 import big { Integer }
+import ./bands { Band }
 import ./formula { Formula }
 import ./ratio { Ratio, whole }
 import ./rounding { Rounding, step_is_near_rate }
@@ -9,13 +10,20 @@ import ./tax_table { TaxTable, band_is_found, income_has_a_band, tax_follows_rul
 // The tax, in coins, is `before` at this income and `after` at one euro more.
 pub data Jump { income: Integer, before: Integer, after: Integer }
 
-// True if one more euro than this income changes the tax more steeply than the rate of either
-// income's band could.
+// True if one more euro than this income changes the tax more steeply than either income's band can
+// account for.
 pub spec fn is_jump(table: TaxTable, income: Int) -> Bool {
   change = table.tax_at(income + 1) - table.tax_at(income)
   income >= 0
-    and is_steeper(change, table.formula_at(income), table.rounding)
-    and is_steeper(change, table.formula_at(income + 1), table.rounding)
+    and is_beyond(change, table.bands[table.position_of(income)], table.rounding)
+    and is_beyond(change, table.bands[table.position_of(income + 1)], table.rounding)
+}
+
+// No extra euro is earned inside a band of one income, so its rate could be anything. It accounts
+// for a rise or a drop of one euro at most.
+spec fn is_beyond(change: Int, band: Band, rounding: Rounding) -> Bool {
+  is_steeper(change, band.formula, rounding)
+    or not band.span.has(band.span.first.value() + 1) and change.abs() > rounding.coin.per_euro
 }
 
 // True if a rise or a drop of this many coins goes a whole coin or more beyond the formula's rate.
@@ -71,7 +79,11 @@ fn jump_into(table: TaxTable, at: Size) -> Jump? {
   (before, after) = (table.tax(income), table.tax(next))
   change = after.sub(before)
   sides = table.bands[at - 1..at + 1]
-  if sides.all(band => outruns(change, band.formula, table.rounding)) {
+  is_over_a_euro = change.abs().compare(Integer.from_int(table.rounding.coin.per_euro)) > 0
+  if sides.all(
+    band => outruns(change, band.formula, table.rounding)
+      or band.span.is_one_income() and is_over_a_euro
+  ) {
     Jump { income, before, after }
   } else {
     none
@@ -105,7 +117,15 @@ proof fn jumps_are_at_boundaries(table: TaxTable, income: Int) {
     band_is_found(table, table.position_of(income), income + 1)
 
     // Inside a band, rounding can't take the change a whole coin away from the rate.
-    step_is_near_rate(table.rounding, table.formula_at(income), income)
+    band = table.bands[table.position_of(income)]
+    if band.span.has(income + 1) {
+      step_is_near_rate(table.rounding, band.formula, income)
+      prove not is_steeper(
+        table.tax_at(income + 1) - table.tax_at(income),
+        band.formula,
+        table.rounding,
+      )
+    }
   }
 }
 

@@ -22,6 +22,11 @@ test "a steep formula for just one income doesn't hide a jump" {
     == ["10000: 0 to 5001"]
 }
 
+test "an ordinary rate for just one income isn't a jump" {
+  tax = "10% * income + 80% * min(1.5, max(0, income - 100.25))"
+  expect jumps_in(tax, Rounding { coin: :cent }).is_empty()
+}
+
 test "a step that rounding hides isn't a jump" {
   tax = "if income > 100 then 0.25 else 0"
   expect jumps_in(tax).is_empty()

@@ -1,6 +1,6 @@
 // Reads the printed leaflets of made-up rules, as the public would, and compares them with the
 // model.
-import ./exact { Exact, exact }
+import ./exact { Exact, exact, greatest, least }
 import ./leaflet
 import ./model { Household }
 import ./rulebook
@@ -81,6 +81,11 @@ fn cells_in(line: Str) -> List<Text> {
 data Row { first: i128, last: i128?, formula: Text }
 
 fn Row.rate(self) -> Exact { work_out(@formula, 1).minus(work_out(@formula, 0)) }
+
+// The rate that a jump has to go beyond. For a row of one income, it's from -100% to 100%.
+fn Row.usual_rate(self) -> Exact {
+  if @last == @first { least(exact(1), greatest(exact(-1), @rate())) } else { @rate() }
+}
 
 fn rows_in(printed: Str) -> List<Row> {
   between(printed, "  Tax\n", "\n\n").lines().map(line => {
@@ -209,9 +214,9 @@ test "a change in tax is noted exactly when it's steeper than the rates on both 
       change = after.minus(before)
       sides = rows.filter(row => row.first - 1 <= income <= (row.last else income))
       is_rise =
-        change.top > 0 and sides.all(row => not change.is_below(row.rate().plus(model.coin)))
+        change.top > 0 and sides.all(row => not change.is_below(row.usual_rate().plus(model.coin)))
       is_drop =
-        change.top < 0 and sides.all(row => not row.rate().minus(model.coin).is_below(change))
+        change.top < 0 and sides.all(row => not row.usual_rate().minus(model.coin).is_below(change))
       if not is_rise and not is_drop { continue }
 
       (verb, size) = if is_rise { ("rises", change) } else { ("drops", before.minus(after)) }
