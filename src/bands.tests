@@ -33,3 +33,13 @@ test "a band can be one income wide" {
   expect bands_of(:choice(is_seven, number(5), number(0)))
     == ["from 0: 0 x - 0", "from 7: 0 x - -5", "from 8: 0 x - 0"]
 }
+
+test "amounts for single incomes are merged into the formula that follows them, if it fits" {
+  var tax = Expression.operation(:times, :income, number(2))
+  for income in [7, 8, 9] {
+    tax = :choice(:comparison(:equal, :income, number(income)), number(2 * income), tax)
+  }
+
+  expect bands_of(:choice(:comparison(:below, :income, number(7)), number(0), tax))
+    == ["from 0: 0 x - 0", "from 7: 2 x - 0"]
+}
