@@ -34,6 +34,12 @@ pub spec fn Band.departs_from(self, previous: Band) -> Bool {
   not previous.formula.value_at(first).equals(@formula.value_at(first))
 }
 
+// True if this band has just one income, for which the next band's formula would do as well.
+pub spec fn Band.is_covered_by(self, next: Band) -> Bool {
+  first = @span.first.value()
+  not @span.has(first + 1) and @formula.value_at(first).equals(next.formula.value_at(first))
+}
+
 pub fn tabulate(rules: [Rule]) -> List<Band> {
   require rules.size > 0
   claim if succeeds {
@@ -48,6 +54,10 @@ pub fn tabulate(rules: [Rule]) -> List<Band> {
     every i in 1..result.size { result[i].departs_from(result[i - 1]) }
   }
 
+  claim if succeeds {
+    every i in 1..result.size { not result[i - 1].is_covered_by(result[i]) }
+  }
+
   var bands: List<Band> = [band_from(rules, Integer.from_int(0))]
   while bands[bands.size - 1].span.last is some(last) {
     invariant are_consecutive(bands)
@@ -55,6 +65,7 @@ pub fn tabulate(rules: [Rule]) -> List<Band> {
 
     // A band is only pushed where the formula changes, and extending one keeps its first amount.
     invariant every i in 1..bands.size { bands[i].departs_from(bands[i - 1]) }
+    invariant every i in 1..bands.size { not bands[i - 1].is_covered_by(bands[i]) }
 
     top = bands.size - 1
     next = band_from(rules, last.add_int(1))

@@ -8,6 +8,7 @@ import ./rules { Rule, exact_tax }
 pub type TaxTable { pub readonly bands: List<Band>, pub readonly rounding: Rounding }
   claim are_consecutive(@bands) and @bands[@bands.size - 1].span.last is none
   claim every i in 1..@bands.size { @bands[i].departs_from(@bands[i - 1]) }
+  claim every i in 1..@bands.size { not @bands[i - 1].is_covered_by(@bands[i]) }
 
 // True if each band gives exactly the tax that these rules do.
 pub spec fn TaxTable.is_exact(self, rules: [Rule]) -> Bool {
