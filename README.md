@@ -68,7 +68,8 @@ makes a curve. It's refused, with its line, the household and the income.
 These hold for any rules that have been read and accepted, and for whole incomes of any size:
 - **The table.** Its tax is exactly the tax that the rules give, rounded once at the end. Every
   income from zero up is in exactly one band. Each band starts at an income where the formula of the
-  band before would be wrong, so neighbors never have the same rate and deduction.
+  band before would be wrong, so neighbors never have the same rate and deduction. No band has just
+  one income that the next band's formula would be right for.
 - **Rounding** moves the tax by less than the euro or cent that it rounds to, in the direction that
   was asked for. To the nearest, it moves it by at most half, and a half goes up.
 - **Losses.** Every income at which one more euro leaves less is found, by itself or inside a

@@ -2,7 +2,6 @@
 import big { Integer }
 import ./collapse { collapse }
 import ./formula { Formula }
-import ./ratio { equals_is_transitive }
 import ./rules { Rule, exact_tax }
 import ./span { Span }
 
@@ -62,24 +61,29 @@ pub fn tabulate(rules: [Rule]) -> List<Band> {
   while bands[bands.size - 1].span.last is some(last) {
     invariant are_consecutive(bands)
     invariant every band in bands { band.is_exact(rules) }
-
-    // A band is only pushed where the formula changes, and extending one keeps its first amount.
     invariant every i in 1..bands.size { bands[i].departs_from(bands[i - 1]) }
     invariant every i in 1..bands.size { not bands[i - 1].is_covered_by(bands[i]) }
 
-    top = bands.size - 1
-    next = band_from(rules, last.add_int(1))
-    if bands[top].extended_into(next) is some(longer) {
-      spec first = longer.span.first.value()
-      proof if top > 0 {
-        equals_is_transitive(
-          bands[top - 1].formula.value_at(first),
-          longer.formula.value_at(first),
-          bands[top].formula.value_at(first),
-        )
+    var next = band_from(rules, last.add_int(1))
+    while bands.last() is some(top) and top.gives_way_to(next.formula) {
+      invariant if bands.is_empty() {
+        next.span.first.value() == 0
+      } else {
+        are_consecutive(bands) and next.follows(bands[bands.size - 1])
       }
 
-      bands[top] = longer
+      invariant next.span.has(next.span.first.value()) and next.is_exact(rules)
+      invariant every band in bands { band.is_exact(rules) }
+      invariant every i in 1..bands.size { bands[i].departs_from(bands[i - 1]) }
+      invariant every i in 1..bands.size { not bands[i - 1].is_covered_by(bands[i]) }
+
+      next.span.first = top.span.first
+      _ = bands.pop()
+    }
+
+    // An income at which both formulas meet goes in the lower band, as in "up to 11 294".
+    if bands.last() is some(top) and top.formula.agrees_at(next.formula, next.span.first) {
+      bands[bands.size - 1].span.last = next.span.first
     } else {
       bands.push(next)
     }
@@ -100,26 +104,9 @@ fn band_from(rules: [Rule], take first: Integer) -> Band {
   Band { span, formula: formulas[rules.size - 1] }
 }
 
-// Returns this band with some or all of the next one merged into it, or none if the formula really
-// changes between them.
-fn Band.extended_into(self, next: Band) -> Band? {
-  claim if result is some(longer) {
-    first = @span.first.value()
-    longer.span.first == @span.first
-      and longer.formula.value_at(first).equals(@formula.value_at(first))
-  }
-
-  if @formula.is_same_as(next.formula)
-      or @span.is_one_income() and @formula.agrees_at(next.formula, @span.first) {
-    return Band { span: Span { ..@span, last: next.span.last }, formula: next.formula }
-  }
-
-  // An income at which both formulas meet goes in the lower band, as in "up to 11 294".
-  if @formula.agrees_at(next.formula, next.span.first) {
-    return Band { ..self, span: Span { ..@span, last: next.span.first } }
-  }
-
-  none
+// True if another formula gives this band's amounts, at every income in it.
+fn Band.gives_way_to(self, other: Formula) -> Bool {
+  @formula.is_same_as(other) or @span.is_one_income() and @formula.agrees_at(other, @span.first)
 }
 
 // Nobody's income falls between the bands, or beyond them, or in two of them.
