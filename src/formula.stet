@@ -64,6 +64,9 @@ pub fn Formula.agrees_at(self, other: Formula, income: Integer) -> Bool {
 }
 
 pub fn Formula.is_same_as(self, other: Formula) -> Bool {
+  claim result
+    == (@rate().value().equals(other.rate().value())
+      and @deduction().value().equals(other.deduction().value()))
   claim if result {
     every income: Integer {
       @value_at(income.value()).equals(other.value_at(income.value()))
