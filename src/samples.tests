@@ -91,7 +91,7 @@ fn Maker.term(edit self, depth: Int) -> Term {
 
   a = @term(depth - 1)
   b = @term(@rng.below(depth))
-  match @rng.below(12) {
+  match @rng.below(13) {
     0 => :plus(a, b)
     1 => :minus(a, b)
     2 => :times(percent(25 * @rng.below(7)), a)
@@ -105,8 +105,15 @@ fn Maker.term(edit self, depth: Int) -> Term {
     } else {
       :over(a, :minus(:name("children"), whole(4)))
     }
+    9 => if @rng.below(2) == 0 { :times(@switch(), a) } else { :times(a, @switch()) }
     else => :choice(@alternatives(), a, b)
   }
+}
+
+// This is 0 up to some income and 1 above it. A product with it has a steep formula for one income.
+fn Maker.switch(edit self) -> Term {
+  excess = Term.minus(:name("income"), whole(@rng.below(80) * @unit))
+  :smallest([whole(1), :largest([whole(0), excess])])
 }
 
 fn Maker.two_or_three(edit self, a: Term, b: Term) -> List<Term> {
