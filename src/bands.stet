@@ -61,6 +61,8 @@ pub fn tabulate(rules: [Rule]) -> List<Band> {
   while bands[bands.size - 1].span.last is some(last) {
     invariant are_consecutive(bands)
     invariant every band in bands { band.is_exact(rules) }
+
+    // A band is only pushed once neither its formula nor the top band's would do for the other.
     invariant every i in 1..bands.size { bands[i].departs_from(bands[i - 1]) }
     invariant every i in 1..bands.size { not bands[i - 1].is_covered_by(bands[i]) }
 
@@ -74,8 +76,6 @@ pub fn tabulate(rules: [Rule]) -> List<Band> {
 
       invariant next.span.has(next.span.first.value()) and next.is_exact(rules)
       invariant every band in bands { band.is_exact(rules) }
-      invariant every i in 1..bands.size { bands[i].departs_from(bands[i - 1]) }
-      invariant every i in 1..bands.size { not bands[i - 1].is_covered_by(bands[i]) }
 
       next.span.first = top.span.first
       _ = bands.pop()
