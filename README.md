@@ -26,6 +26,7 @@ Here is part of [that leaflet](examples/income-tax.txt):
 
 Give `-` for the file to read standard input. The exit code is 1 for rules that are malformed or
 have no table, 2 for a wrong command line or an unreadable file, and 3 if the output can't be written.
+If the program that it's piped to stops reading, it ends quietly with 141.
 
 ## Writing rules
 
@@ -51,7 +52,7 @@ have no table, 2 for a wrong command line or an unreadable file, and 3 if the ou
 - **Households** go above the rules. Each gives a number for the same facts, separated by commas.
   You choose the facts and their names.
 - **Brackets** apply each rate to the part of an amount between its threshold and the next. Nothing
-  is due below the first.
+  is due below the first. Start a new line for a rate of 100% or more, since `500 100%` is one number.
 - **A rule** names an amount. It can use `income`, the facts, and the brackets and rules above it.
   The last rule is `tax`, and a negative tax is a refund.
 - **Amounts** use `+ - * /`, parentheses, `min(a, b, ...)`, `max(a, b, ...)` and
@@ -104,7 +105,8 @@ doesn't finish.
 The tests make up rules files (src/samples.tests) with up to three households, every operator and
 comparison, and all six roundings. They read the printed leaflets back as the public would
 (src/printed.tests), and compare every figure with a separate model (src/model.tests). That's done
-at the lowest incomes, around every boundary, inside every band, and at incomes up to 10^20.
+at the lowest incomes, around every boundary, inside every band, and at incomes up to 10^20. Each
+file has to give the same leaflet with comments and any line endings.
 
 ## What's checked as it runs
 Cancelling a fraction has to leave no remainder, and a rule can only use the rules above it. If a
