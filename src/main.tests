@@ -29,6 +29,49 @@ test "a mistake in the rules is located" with scenarios {
   })
 }
 
+test "a point between thousands is refused, with both ways out" with scenarios {
+  scale = "brackets scale\n  11% above 11.294\n  30% above 28.797\n"
+  million = "household \"Single\": cap = 1.000.000\ntax = min(cap, 10% * income)\n"
+  with_tool(() => {
+    expect run_command("-", input: "household \"Single\"\n{scale}tax = scale(income)\n") == refusal(
+      "line 3, column 13: a point can't go between thousands, so write `11 294`, or `11.2940` if it's a decimal"
+    )
+    expect run_command("-", input: million) == refusal(
+      "line 1, column 27: a point can't go between thousands, so write `1 000 000`, or `1.0000` if it's a decimal"
+    )
+  })
+}
+
+test "other points are read as decimals, or as text" with scenarios {
+  rules = """
+    title "Form 2.042"  # not 28.797
+    household "Single": factor = 1.1250
+    tax = 0.125 * factor * income + 5.125% * income + 5.125 % * income + 1 234.567 + 1234.567
+    """
+  with_tool(() => {
+    expect run_command("-", input: rules) == CommandResult {
+      stdout: """
+        Form 2.042
+        ==========
+
+        Find the band for your income in whole euros, and work out its formula without rounding.
+        Then round the result to the nearest euro. A half goes up.
+
+        Single
+        ------
+
+        Income from      to  Tax
+                  0  and up  income × 0.243125 + 2 469.134
+
+        Sudden jumps in the tax: none
+
+        Where earning more leaves less: none
+
+        """,
+    }
+  })
+}
+
 test "nothing is printed unless every household has a table" with scenarios {
   households = "household \"A\": n = 1\nhousehold \"B\": n = 0\n"
   with_tool(() => {
