@@ -72,6 +72,62 @@ test "comments and line endings change neither a leaflet nor a mistake's line" (
   panic("the mistake wasn't found")
 }
 
+// Each file has a `?` on its second line. Between them, they have every place that takes a number.
+const places: List<Text> = [
+  "household \"A\":\nn = ?\ntax = n",
+  "household \"A\": m = 1, n = 1 household \"B\":\nn = ?, m = 1 tax = n",
+  "household \"A\" brackets b\n10% above ?\n# 5%\n\ntax = b(income)",
+  "household \"A\" brackets b 5% above 0\n10% above ?\n20% above 1 000 000 000 000 000 tax = b(income)",
+  "household \"A\" brackets b 5% above 0\ntax = b(?)",
+  "household \"A\"\ntax = ?",
+  "household \"A\"\ntax = -?*5%",
+  "household \"A\"\ntax = income / ?",
+  "household \"A\"\ntax = min(?, income)",
+  "household \"A\"\ntax = if income > ? then 1 else 0",
+  "household \"A\"\ntax = if income > 1 then ? else 0",
+]
+
+// Returns the leaflet, or else the mistake and its line.
+fn outcome_of(text: Str) -> Text {
+  book = parse(text) catch e { return "line {e.line}: {e.message}" }
+  leaflet.write(book)
+}
+
+type Lead = Int where 1 <= it <= 999
+type Group = Int where 0 <= it <= 999
+type Groups = List<Group> where 1 <= it.size <= 4
+
+test "an amount with points between its thousands is refused, wherever it is" (
+  lead: Lead,
+  thousands: Groups,
+) {
+  groups = ["{lead}"] + thousands.map(group => group.zero_pad(3))
+  for place in places {
+    for cents in ["", ",50", ".50"] {
+      refusal = outcome_of(place.replace("?", groups.join(".") + cents))
+      expect refusal.starts_with("line 2: ") and refusal.contains("thousands")
+      expect refusal.contains("`{groups.join(" ")}`") and refusal.contains("`{lead}.{groups[1]}0`")
+    }
+  }
+}
+
+test "each way out of that refusal gives the number that was meant" (lead: Lead, rest: Group) {
+  (digits, decimal) = ("{lead}{rest.zero_pad(3)}", "{lead}.{rest.zero_pad(3)}")
+  for place in places {
+    spaced = parse(place.replace("?", "{lead} {rest.zero_pad(3)}"))
+    expect leaflet.write(spaced) == outcome_of(place.replace("?", digits))
+  }
+
+  for (written, meant) in [
+    ("{decimal}0", "{digits} / 1000"),
+    ("{decimal}%", "{digits} / 100000"),
+    ("{decimal} %", "{digits} / 100000"),
+  ] {
+    expect leaflet.write(parse("household \"A\" tax = {written}"))
+      == outcome_of("household \"A\" tax = {meant}")
+  }
+}
+
 // The text follows a line that has a household.
 fn mistake_in(text: Str) -> Text {
   _ = parse("household \"A\": shares = 1\n{text}") catch e {
