@@ -10,9 +10,6 @@
 - **Should the leaflet explain refunds?** It prints one as a negative tax, and doesn't say what that
   means or how it's rounded. Told to round -12.50 down, a reader may get -12, where the program gets
   -13. The alternative is one more sentence at the top, in the office's own words.
-- **Should `28.797` be refused, as `28,797` is?** It's read as 28 euros and a fraction, so a writer
-  who puts points between thousands gets a wrong leaflet and no error. Refusing it would also refuse
-  a real number with three decimal places.
 - **Is a very steep band of a few incomes a sudden jump?** It isn't, if it has two incomes or more.
   So `5 000 * min(1, max(0, income / shares - 10 000))` has a jump of 5 000 for one share, but none
   for two, where the tax goes 0, 2 500, 5 000. Such a rise is still reported as a loss, but such a
@@ -27,6 +24,7 @@
 5. If earning one more euro leaves me with less, the leaflet says so, and it raises no false alarm.
 6. Every boundary has a worked example on each side of it.
 7. Rules that can't be made into an exact table give an error, and no leaflet.
+8. An amount that I wrote with points between its thousands never ends up in a leaflet as a decimal.
 
 ## Other rules that a user would notice
 - An income is a whole number of euros, from 0 up. There's no highest one.

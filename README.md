@@ -61,6 +61,10 @@ If the program that it's piped to stops reading, it ends quietly with 141.
 - **Conditions** compare amounts by `< <= = >= >`, and are joined by `and` and `or`. `and` binds
   tighter. For any other grouping, nest the `if`s.
 - **Numbers** are written `11294`, `11 294`, `2.5` or `45.25%`. A decimal comma is refused.
+- **A point can't go between thousands.** A number is refused if it's one to three digits, the first
+  not 0, then a point, then exactly three digits, with no `%` after it. So `28.797` and `1.000.000`
+  are refused. Write `28 797` for thousands, or `28.7970` for a decimal. `0.125`, `5.125%`,
+  `1234.567` and `1 234.567` are decimals.
 
 A rule that multiplies two amounts that both vary with the income, or divides by such an amount,
 makes a curve. It's refused, with its line, the household and the income.
@@ -96,7 +100,7 @@ They rely on the claims of Stet's `big` library, and say nothing of a run that's
 doesn't finish.
 
 ## What's only tested
-- Reading the rules file, and giving each household its own facts.
+- Reading the rules file, refusing points between thousands, and giving each household its own facts.
 - Writing the leaflet: the sentence on how to round, that each figure is in its place and unrounded,
   and the figures that are worked out as it's written, such as the size of a jump.
 - That no jump or loss is listed twice, and that a loss across a boundary has its own line.

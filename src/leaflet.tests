@@ -74,7 +74,7 @@ test "the note on losses has single points, stretches and endless stretches" {
 }
 
 test "a tax in cents has its jumps and losses in euros" {
-  tax = "(if income > 100 then 12.345 else 0) + 150.5% * min(10, max(0, income - 200))"
+  tax = "(if income > 100 then 12.3450 else 0) + 150.5% * min(10, max(0, income - 200))"
   expect leaflet_for("{tax} round down to the cent").contains("""
     Sudden jumps in the tax
       From an income of 100 to 101, the tax rises by 12.34, from 0 to 12.34.

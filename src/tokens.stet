@@ -28,9 +28,10 @@ pub fn is_at_number(edit input: Scanner) -> Bool {
 // Reads a number such as `11 294`, `2.5` or `45.25%`.
 pub fn read_number(edit input: Scanner) -> Fraction {
   if not is_at_number(edit input) { fail input.error("expected a number") }
+  refuse_points_between_thousands(input)
   var written = copy input.eat_while(digits), places: Size = 0
   if written.size <= 3 {
-    while starts_with_thousands(input.rest) and input.eat(" ") {
+    while starts_with_thousands(input.rest, " ") and input.eat(" ") {
       written.add(input.eat_while(digits))
     }
   }
@@ -56,8 +57,26 @@ pub fn read_number(edit input: Scanner) -> Fraction {
   }
 }
 
-fn starts_with_thousands(rest: Str) -> Bool {
-  rest.starts_with(" ") and rest.bytes.skip(1, digits) == 4
+// Nothing can tell whether `28.797` is thousands or a decimal. A percentage is always a decimal.
+fn refuse_points_between_thousands(input: Scanner) {
+  var ahead = copy input
+  lead = copy ahead.eat_while(digits)
+  if lead.size > 3 or lead.starts_with("0") { return }
+
+  var groups = List<Text>()
+  while starts_with_thousands(ahead.rest, ".") and ahead.eat(".") {
+    groups.push(ahead.eat_while(digits))
+  }
+
+  if groups.is_empty() or groups.size == 1 and ahead.eat_token("%") { return }
+  fail input.error(
+    "a point can't go between thousands, so write `{lead} {groups.join(" ")}`, "
+      + "or `{lead}.{groups[0]}0` if it's a decimal"
+  )
+}
+
+fn starts_with_thousands(rest: Str, separator: Str) -> Bool {
+  rest.strip_prefix(separator) is some(after) and after.bytes.skip(0, digits) == 3
 }
 
 // Reads a title or a household's name, which is in double quotes.

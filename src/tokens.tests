@@ -21,6 +21,16 @@ test "a decimal comma or a bare point is refused" {
   expect number_in(each("0,5", "11,294", "1.", ".5", "")) fails scan.ParseError { .. }
 }
 
+test "a point is a decimal unless it could be between thousands" {
+  expect number_in("0.125").0 == "0.125"
+  expect number_in("012.125").0 == "12.125"
+  expect number_in("1.12").0 == "1.12"
+  expect number_in("1.1250").0 == "1.125"
+  expect number_in(each("5.125%", "5.125 %")).0 == "0.05125"
+  expect number_in(each("1234.567", "1 234.567")).0 == "1 234.567"
+  expect number_in(each("1.125", "999.999", "1.000 000", "1.000.000%")) fails scan.ParseError { .. }
+}
+
 test "a word may have accents, and is only eaten whole" {
   var input = scan.new(" décote_2 if")
   expect not eat_word(edit input, "dé")
