@@ -29,6 +29,64 @@ test rounding_told {
   "round up to the cent"      => "Then round the result up to the cent."
 }
 
+test "a refund is explained once, straight after the rounding" {
+  households = "household \"Single\": relief = 0  household \"Parent\": relief = 0.01%"
+  expect write(parse("round to the nearest cent {households} tax = 500 - relief * income")) == """
+    Tax ready reckoner
+    ==================
+
+    Find the band for your income in whole euros, and work out its formula without rounding.
+    Then round the result to the nearest cent. A half goes up.
+    A result below zero is a refund, and is rounded like this: -12.505 becomes -12.50.
+
+    Single
+    ------
+
+    Income from      to  Tax
+              0  and up  500
+
+    Sudden jumps in the tax: none
+
+    Where earning more leaves less: none
+
+    Parent
+    ------
+
+    Income from      to  Tax
+              0  and up  500 - income × 0.0001
+
+    Sudden jumps in the tax: none
+
+    Where earning more leaves less: none
+
+    """
+}
+
+// Returns the figures in the line on refunds, if there is one.
+fn refund_told(rounding: Str, tax: Str) -> Text? {
+  line = write(parse("round {rounding} household \"A\" tax = {tax}")).lines()[5]
+  try line.strip_prefix("A result below zero is a refund, and is rounded like this: ")
+}
+
+test refund_told {
+  "to the nearest euro", "10% * income - 100"                   => "-12.50 becomes -12."
+  "up to the euro", "10% * income - 100"                        => "-12.50 becomes -12."
+  "down to the euro", "10% * income - 100"                      => "-12.50 becomes -13."
+  "to the nearest cent", "10% * income - 100"                   => "-12.505 becomes -12.50."
+  "up to the cent", "10% * income - 100"                        => "-12.505 becomes -12.50."
+  "down to the cent", "10% * income - 100"                      => "-12.505 becomes -12.51."
+  "up to the euro", "10% * income - 0.05"                       => "-12.50 becomes -12."  // It rounds to 0.
+  "down to the euro", "if income = 7 then -1 else 1"            => "-12.50 becomes -13."
+  "down to the euro", "if income <= 11 then 10 - income else 1" => "-12.50 becomes -13."
+  "down to the euro", "1 - income / 1 000 000 000 000 000 000 000 000" => "-12.50 becomes -13."
+  "down to the euro", "0"                                       => none
+  "down to the euro", "if income <= 10 then 10 - income else 1" => none
+  "down to the euro", "max(0, income - 100)"                    => none
+
+  // This is only below zero between two whole incomes.
+  "to the nearest euro", "10% * max(income - 10.5, 10.5 - income) - 0.05" => none
+}
+
 test "a boundary is worked through on both sides" {
   book = parse(
     "household \"A\": shares = 3  each_share = income / shares  tax = max(0, each_share - 100)"
