@@ -168,6 +168,26 @@ test "the printed table gives the model's tax at every income" (seed: u64) {
   })
 }
 
+// A formula is at its lowest at one end of its band, and the incomes that are tried have every end.
+// If the last band's falls, it's below zero by the highest of them.
+test "refunds are explained exactly when the model has a tax below zero" (seed: u64) {
+  var cases = List<Case>()
+  for_each_household(seed, case => cases.push(case))
+  has_refund =
+    cases.any(case => case.incomes.any(income => case.model.before_rounding(income).top < 0))
+  sentence = "A result below zero is a refund, and is rounded like this: # becomes #."
+  for case in cases {
+    expect case.printed.count("refund") == if has_refund { 1 } else { 0 }
+    if not has_refund { continue }
+
+    // The example is a tie, which is where a reader could go wrong.
+    line = between(case.printed, "\nThen round the result ", "\n\n").lines()[1]
+    some([amount, rounded]) = figures(line, sentence) else panic("unclear refund: {line}")
+    expect amount.top < 0 and amount.over(case.model.coin).bottom == 2
+    expect rounded == round_as_told(case.printed, amount)
+  }
+}
+
 test "each boundary's examples have the model's amounts, and the table's formulas" (seed: u64) {
   for_each_household(seed, case => {
     Case { model, printed, rows, .. } = case
