@@ -7,9 +7,6 @@
   itself slides with income? It's refused, and never approximated.
 - **Is a refund of exactly half a euro rounded toward the household or the treasury?** A half always
   goes toward more tax, so 0.50 owed becomes 1, and 0.50 refunded becomes 0.
-- **Should the leaflet explain refunds?** It prints one as a negative tax, and doesn't say what that
-  means or how it's rounded. Told to round -12.50 down, a reader may get -12, where the program gets
-  -13. The alternative is one more sentence at the top, in the office's own words.
 - **Is a very steep band of a few incomes a sudden jump?** It isn't, if it has two incomes or more.
   So `5 000 * min(1, max(0, income / shares - 10 000))` has a jump of 5 000 for one share, but none
   for two, where the tax goes 0, 2 500, 5 000. Such a rise is still reported as a loss, but such a
@@ -25,6 +22,8 @@
 6. Every boundary has a worked example on each side of it.
 7. Rules that can't be made into an exact table give an error, and no leaflet.
 8. An amount that I wrote with points between its thousands never ends up in a leaflet as a decimal.
+9. If any income in the leaflet gives a result below zero, the leaflet says that it's a refund and
+   how it's rounded. Otherwise it doesn't speak of refunds.
 
 ## Other rules that a user would notice
 - An income is a whole number of euros, from 0 up. There's no highest one.

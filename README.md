@@ -24,6 +24,11 @@ Here is part of [that leaflet](examples/income-tax.txt):
       From an income of 17 139 to 17 140, what's left falls from 17 139 to 17 079.
         It takes an income of 17 211 to make up for that.
 
+If any household's tax is below zero before rounding at any whole income, even if it rounds to 0, one
+more line follows the line on how to round. Its figures depend only on the rounding:
+
+    A result below zero is a refund, and is rounded like this: -12.50 becomes -13.
+
 Give `-` for the file to read standard input. The exit code is 1 for rules that are malformed or
 have no table, 2 for a wrong command line or an unreadable file, and 3 if the output can't be written.
 If the program that it's piped to stops reading, it ends quietly with 141.

@@ -7,6 +7,7 @@ import ./fraction { Fraction, grouped }
 import ./jumps { find_jumps }
 import ./losses { find_losses }
 import ./recovery { recovery_from }
+import ./refunds { find_refund }
 import ./rounding { Rounding }
 import ./rulebook { Household, Rulebook }
 import ./rules { Rule }
@@ -17,20 +18,24 @@ import ./worked_examples { Boundary, Example, at_boundaries }
 // The rules can't be made into a table for this household.
 pub data NoTable { household: Text, cause: NoFormula }
 
+// A household's part of the leaflet.
+data Section { text: Text, has_refund: Bool }
+
 pub fn write(book: Rulebook) -> Text {
   rounding = book.rounding else Rounding {}
-  var parts: List<Text> = [
-    heading(book.title else "Tax ready reckoner", "="),
-    instructions(rounding),
-  ]
+  var sections = List<Section>()
   for household in book.households {
     section = household_section(book, household, rounding) catch cause {
       fail NoTable { household: household.name, cause }
     }
 
-    parts.push(section)
+    sections.push(section)
   }
 
+  var top = instructions(rounding)
+  if sections.any(section => section.has_refund) { top.add(note_on_refunds(rounding)) }
+  var parts: List<Text> = [heading(book.title else "Tax ready reckoner", "="), top]
+  for section in take sections { parts.push(take section.text) }
   parts.join("\n")
 }
 
@@ -42,7 +47,23 @@ fn instructions(rounding: Rounding) -> Text {
     """
 }
 
-fn household_section(book: Rulebook, household: Household, rounding: Rounding) -> Text {
+// The example is halfway between two coins, and goes through the same rounding as the tax.
+fn note_on_refunds(rounding: Rounding) -> Text {
+  thousandths = match rounding.coin {
+    :euro => -12_500
+    :cent => -12_505
+  }
+
+  example = Fraction {
+    numerator: Integer.from_int(thousandths),
+    denominator: Integer.from_int(1_000),
+  }
+
+  "A result below zero is a refund, and is rounded like this: "
+    + "{example.money()} becomes {money(rounding.coins(example), rounding)}.\n"
+}
+
+fn household_section(book: Rulebook, household: Household, rounding: Rounding) -> Section {
   rules = book.rules_for(household)
   table = TaxTable.new(rules, rounding)
   var parts: List<Text> = [
@@ -55,7 +76,7 @@ fn household_section(book: Rulebook, household: Household, rounding: Rounding) -
     parts.push(worked_examples(boundary, rules, rounding))
   }
 
-  parts.join("\n")
+  Section { text: parts.join("\n"), has_refund: find_refund(table) is not none }
 }
 
 fn heading(text: Str, underline: Str) -> Text {
