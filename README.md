@@ -95,6 +95,8 @@ These hold for any rules that have been read and accepted, and for whole incomes
   in every drop, and every rise of more than one euro. In any table, it takes in every boundary where
   the tax moves by more than a euro, and by at least two euros or cents more than it does over the
   euro before and over the euro after. A steep rise or drop inside a band is never a jump.
+- **Refunds.** One is found for a household exactly when the rules' tax, before rounding, is below
+  zero at some whole income. If none is found, the rounded tax is never below zero either.
 - **Worked examples.** There's one for the last income below each boundary, and one for the first
   above it. Each has the amount that every rule gives, and its band's formula, which comes to the
   rules' tax.
@@ -108,6 +110,8 @@ doesn't finish.
 - Reading the rules file, refusing points between thousands, and giving each household its own facts.
 - Writing the leaflet: the sentence on how to round, that each figure is in its place and unrounded,
   and the figures that are worked out as it's written, such as the size of a jump.
+- That the line on refunds is printed once if one was found for any household, and otherwise not at
+  all, and the figures in it.
 - That no jump or loss is listed twice, and that a loss across a boundary has its own line.
 - That valid rules are accepted, that a refusal prints no leaflet, and that the program finishes.
 
