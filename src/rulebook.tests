@@ -36,6 +36,13 @@ test "a file from a French word processor is read" {
   expect tax_in(text, 0, 0) == "6.66"
 }
 
+test "a figure from a typeset document is read" {
+  scale = "brackets scale\n  11\u{2009}% above 11\u{2009}294\n"
+  text = "household \"Single\"\n{scale}tax = min(scale(income), 1\u{2007}100)\n"
+  expect tax_in(text, 0, 11_294) == "0" and tax_in(text, 0, 12_294) == "110"
+  expect tax_in(text, 0, 30_000) == "1 100"
+}
+
 test "a comment ends at a word processor's line break" {
   line_break = each("\r", "\u{b}", "\u{2028}")
   scale = "brackets scale\n10% above 0  # the lower rate{line_break}30% above 1 000\n"
