@@ -79,6 +79,19 @@ test "comments and line endings change neither a leaflet nor a mistake's line" (
   panic("the mistake wasn't found")
 }
 
+// These are the spaces that typesetters put in figures: plain, no-break, figure, thin and narrow.
+const spaces: List<Char> = [' ', '\u{a0}', '\u{2007}', '\u{2009}', '\u{202f}']
+
+test "the kind of space never changes a leaflet, wherever it is" (seed: u64) {
+  plain = "title \"A made-up tax\"\n{make_sample(seed).text.replace("%", " %")}"
+  var rng = random.new(seed), typeset = ""
+  for character in plain.chars {
+    typeset.push_char(if character == ' ' { spaces[rng.below(spaces.size)] } else { character })
+  }
+
+  expect leaflet.write(parse(typeset)) == leaflet.write(parse(plain))
+}
+
 // Each file has a `?` on its second line. Between them, they have every place that takes a number.
 const places: List<Text> = [
   "household \"A\":\nn = ?\ntax = n",
