@@ -51,7 +51,8 @@ If the program that it's piped to stops reading, it ends quietly with 141.
     tax = max(0, capped - rebate)
 
 - The file is UTF-8. Line breaks are free, and `#` starts a comment, which ends with its line. Any
-  line ending will do, including a word processor's.
+  line ending will do, including a word processor's. A no-break space (U+00A0 or U+202F), a thin
+  space (U+2009) or a figure space (U+2007) is read as a plain one.
 - **`title`** and **`round`** are optional. Round `to the nearest`, `down to the` or `up to the`
   `euro` or `cent`. The default is to the nearest euro.
 - **Households** go above the rules. Each gives a number for the same facts, separated by commas.
@@ -119,7 +120,7 @@ The tests make up rules files (src/samples.tests) with up to three households, e
 comparison, and all six roundings. They read the printed leaflets back as the public would
 (src/printed.tests), and compare every figure with a separate model (src/model.tests). That's done
 at the lowest incomes, around every boundary, inside every band, and at incomes up to 10^20. Each
-file has to give the same leaflet with comments and any line endings.
+file has to give the same leaflet with comments, any line endings and any of the spaces above.
 
 ## What's checked as it runs
 Cancelling a fraction has to leave no remainder, and a rule can only use the rules above it. If a

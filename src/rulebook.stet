@@ -53,8 +53,8 @@ fn with_plain_spacing(text: Str) -> Text {
   var plain = ""
   for character in text.replace("\r\n", "\n").chars {
     plain.push_char(match character {
-      // French word processors put no-break spaces in numbers, and before % and a colon.
-      '\u{a0}' | '\u{202f}' => ' '
+      // French documents put no-break, figure and thin spaces in numbers, and before % and `:`.
+      '\u{a0}' | '\u{202f}' | '\u{2007}' | '\u{2009}' => ' '
       '\r' | '\u{b}' | '\u{c}' | '\u{85}' | '\u{2028}' | '\u{2029}' => '\n'
       else => character
     })
