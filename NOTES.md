@@ -1,17 +1,7 @@
 # Notes
 
 ## Open questions about the spec
-- **Which language is the leaflet in?** The office is French and the spec is English, so it's in
-  English. Numbers are written `11 294.50`, which neither kind of reader can misread.
-- **What about a rule that no single multiplication can express,** such as a rebate whose rate
-  itself slides with income? It's refused, and never approximated.
-- **Is a refund of exactly half a euro rounded toward the household or the treasury?** A half always
-  goes toward more tax, so 0.50 owed becomes 1, and 0.50 refunded becomes 0.
-- **Is a very steep band of a few incomes a sudden jump?** It isn't, if it has two incomes or more.
-  So `5 000 * min(1, max(0, income / shares - 10 000))` has a jump of 5 000 for one share, but none
-  for two, where the tax goes 0, 2 500, 5 000. Such a rise is still reported as a loss, but such a
-  drop is only seen in the table. The alternative is to note every band beyond some rate, which the
-  office would have to choose.
+None.
 
 ## Rules that must always hold
 1. For any whole income, the table gives me exactly the tax that the original rules give.
@@ -26,6 +16,8 @@
    how it's rounded. Otherwise it doesn't speak of refunds.
 
 ## Other rules that a user would notice
+- The leaflet is in English, and its numbers are written `11 294.50`.
+- A curve, such as a rebate whose rate itself slides with income, is refused and never approximated.
 - An income is a whole number of euros, from 0 up. There's no highest one.
 - A figure whose decimals never end is printed as a fraction, such as `income × 1/3 - 100/3`.
 - A formula with a negative deduction or rate is printed as `income × 0.1 + 50` or
@@ -33,9 +25,13 @@
 - An income at which two neighboring formulas agree goes in the lower band, unless that would leave
   a band of just that income.
 - Rounding up is toward more tax and rounding down is toward less, even for a refund.
+- To the nearest, a half goes toward more tax, even for a refund. So 0.50 owed becomes 1, and 0.50
+  refunded becomes 0.
 - Jumps and losses are judged on the rounded tax, since that's what is paid.
 - A sudden jump is a rise or a drop in tax at a boundary that's steeper than one euro could cause in
   either of its two bands. A band of one income can cause a rise or a drop of one euro at most.
+- A steep band of two incomes or more is a slope, and not a jump. A tax that goes 0, 2 500, 5 000 is
+  reported only as a loss, and the same drop is only seen in the table.
 - Earning one more euro and being left with the same isn't a loss.
 - Losses inside a band whose rate is over 100% are reported as one stretch, from the first to the
   last. Rounding can leave some euros in it level. A loss across a boundary has its own line.

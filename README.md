@@ -33,6 +33,9 @@ Give `-` for the file to read standard input. The exit code is 1 for rules that 
 have no table, 2 for a wrong command line or an unreadable file, and 3 if the output can't be written.
 If the program that it's piped to stops reading, it ends quietly with 141.
 
+The time that it takes grows with the square of the number of brackets: about a second for 1 000,
+and 12 seconds for 4 000.
+
 ## Writing rules
 
     title "A small tax"
