@@ -14,9 +14,19 @@ None.
 8. An amount that I wrote with points between its thousands never ends up in a leaflet as a decimal.
 9. If any income in the leaflet gives a result below zero, the leaflet says that it's a refund and
    how it's rounded. Otherwise it doesn't speak of refunds.
+10. The public page has every band, jump, loss and boundary of the English leaflet, and each figure
+    has exactly the same value.
+11. Nothing that I write in a title, a name or a label ever acts as markup.
 
 ## Other rules that a user would notice
-- The leaflet is in English, and its numbers are written `11 294.50`.
+- The leaflet is in English, and its numbers are written `11 294.50`. The public page is in French,
+  and has `11 294,50 €`. Errors are always in English.
+- On the page, only `&`, `<` and `>` are escaped. An apostrophe in my words stays as I typed it.
+- Two labels clash only if they're the same text once read, as two households' names do. So
+  "Revenu" and "revenu" don't clash.
+- If labels clash in several places, the error is for the first `show` whose label is on an earlier
+  `show`, or on an `income` or `tax` row that's never relabeled.
+- A `show` that runs over several lines is refused at the line that has the word `show`.
 - A curve, such as a rebate whose rate itself slides with income, is refused and never approximated.
 - An income is a whole number of euros, from 0 up. There's no highest one.
 - A figure whose decimals never end is printed as a fraction, such as `income × 1/3 - 100/3`.
