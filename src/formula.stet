@@ -56,6 +56,29 @@ pub fn Formula.deduction(self) -> Fraction {
 
 pub fn Formula.is_fixed(self) -> Bool { @slope.is_zero() }
 
+// Writes the formula exactly, with `income` in the income's place.
+pub fn Formula.text(
+  self,
+  income: Str,
+  number: fn(Fraction) -> Text,
+  money: fn(Fraction) -> Text,
+) -> Text {
+  (rate, deduction) = (@rate(), @deduction())
+  addition = deduction.negated()
+  if rate.is_zero() { return money(addition) }
+  if rate.is_negative() and deduction.is_negative() {
+    return "{money(addition)} - {income} × {number(rate.negated())}"
+  }
+
+  product = "{income} × {number(rate)}"
+  if deduction.is_zero() { return product }
+  if deduction.is_negative() {
+    "{product} + {money(addition)}"
+  } else {
+    "{product} - {money(deduction)}"
+  }
+}
+
 pub fn Formula.agrees_at(self, other: Formula, income: Integer) -> Bool {
   claim result == @value_at(income.value()).equals(other.value_at(income.value()))
 

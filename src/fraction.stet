@@ -25,6 +25,10 @@ pub fn Fraction.is_negative(self) -> Bool { @numerator.negative }
 
 pub fn Fraction.negated(self) -> Fraction { Fraction { ..self, numerator: @numerator.neg() } }
 
+pub fn Fraction.in_percent(self) -> Fraction {
+  Fraction { ..self, numerator: @numerator.mul_int(100) }
+}
+
 pub fn Fraction.is_below(self, other: Fraction) -> Bool {
   claim result == @value().is_below(other.value())
 

@@ -1,41 +1,29 @@
 // Writes the leaflet, as plain text.
 import big { Integer }
 import unicode
-import ./collapse { NoFormula }
 import ./formula { Formula }
-import ./fraction { Fraction, grouped }
-import ./jumps { find_jumps }
-import ./losses { find_losses }
-import ./recovery { recovery_from }
-import ./refunds { find_refund }
+import ./fraction { grouped }
+import ./jumps { Jump }
 import ./rounding { Rounding }
-import ./rulebook { Household, Rulebook }
+import ./rulebook { Rulebook }
 import ./rules { Rule }
-import ./span { Span }
+import ./section { Loss, Section }
 import ./tax_table { TaxTable }
-import ./worked_examples { Boundary, Example, at_boundaries }
-
-// The rules can't be made into a table for this household.
-pub data NoTable { household: Text, cause: NoFormula }
-
-// A household's part of the leaflet.
-data Section { text: Text, has_refund: Bool }
+import ./worked_examples { Boundary, Example }
 
 pub fn write(book: Rulebook) -> Text {
   rounding = book.rounding else Rounding {}
-  var sections = List<Section>()
+  var sections = List<Text>(), has_refund = false
   for household in book.households {
-    section = household_section(book, household, rounding) catch cause {
-      fail NoTable { household: household.name, cause }
-    }
-
-    sections.push(section)
+    section = Section.new(book, household, rounding)
+    sections.push(section_text(household.name, section, rounding))
+    has_refund = has_refund or section.has_refund
   }
 
   var top = instructions(rounding)
-  if sections.any(section => section.has_refund) { top.add(note_on_refunds(rounding)) }
+  if has_refund { top.add(note_on_refunds(rounding)) }
   var parts: List<Text> = [heading(book.title else "Tax ready reckoner", "="), top]
-  for section in take sections { parts.push(take section.text) }
+  parts.append(sections)
   parts.join("\n")
 }
 
@@ -47,36 +35,24 @@ fn instructions(rounding: Rounding) -> Text {
     """
 }
 
-// The example is halfway between two coins, and goes through the same rounding as the tax.
 fn note_on_refunds(rounding: Rounding) -> Text {
-  thousandths = match rounding.coin {
-    :euro => -12_500
-    :cent => -12_505
-  }
-
-  example = Fraction {
-    numerator: Integer.from_int(thousandths),
-    denominator: Integer.from_int(1_000),
-  }
-
+  example = rounding.halfway_refund()
   "A result below zero is a refund, and is rounded like this: "
     + "{example.money()} becomes {money(rounding.coins(example), rounding)}.\n"
 }
 
-fn household_section(book: Rulebook, household: Household, rounding: Rounding) -> Section {
-  rules = book.rules_for(household)
-  table = TaxTable.new(rules, rounding)
+fn section_text(name: Str, section: Section, rounding: Rounding) -> Text {
   var parts: List<Text> = [
-    heading(household.name, "-"),
-    band_table(table),
-    note_on_jumps(table),
-    note_on_losses(table),
+    heading(name, "-"),
+    band_table(section.table),
+    note_on_jumps(section.jumps, rounding),
+    note_on_losses(section.losses, rounding),
   ]
-  for boundary in at_boundaries(table, rules) {
-    parts.push(worked_examples(boundary, rules, rounding))
+  for boundary in section.boundaries {
+    parts.push(worked_examples(boundary, section.rules, rounding))
   }
 
-  Section { text: parts.join("\n"), has_refund: find_refund(table) is not none }
+  parts.join("\n")
 }
 
 fn heading(text: Str, underline: Str) -> Text {
@@ -93,59 +69,42 @@ fn band_table(table: TaxTable) -> Text {
   unicode.format_table(rows, [:right, :right, :left])
 }
 
-// Writes the formula exactly, with `income` in the income's place.
 fn formula_text(formula: Formula, income: Str) -> Text {
-  (rate, deduction) = (formula.rate(), formula.deduction())
-  addition = deduction.negated()
-  if rate.is_zero() { return addition.money() }
-  if rate.is_negative() and deduction.is_negative() {
-    return "{addition.money()} - {income} × {rate.negated().text()}"
-  }
-
-  product = "{income} × {rate.text()}"
-  if deduction.is_zero() { return product }
-  if deduction.is_negative() {
-    "{product} + {addition.money()}"
-  } else {
-    "{product} - {deduction.money()}"
-  }
+  formula.text(income, rate => rate.text(), amount => amount.money())
 }
 
-fn note_on_jumps(table: TaxTable) -> Text {
-  lines = find_jumps(table).map(jump => {
+fn note_on_jumps(jumps: [Jump], rounding: Rounding) -> Text {
+  lines = jumps.map(jump => {
     change = jump.after.sub(jump.before)
     "From an income of {grouped(jump.income)} to {grouped(jump.income.add_int(1))}, the tax "
-      + "{if change.negative { "drops" } else { "rises" }} by {money(change.abs(), table.rounding)}, "
-      + "from {money(jump.before, table.rounding)} to {money(jump.after, table.rounding)}."
+      + "{if change.negative { "drops" } else { "rises" }} by {money(change.abs(), rounding)}, "
+      + "from {money(jump.before, rounding)} to {money(jump.after, rounding)}."
   })
 
   note("Sudden jumps in the tax", lines)
 }
 
-fn note_on_losses(table: TaxTable) -> Text {
-  lines =
-    find_losses(table).map(span => "{loss_text(table, span)}\n  {recovery_text(table, span.first)}")
+fn note_on_losses(losses: [Loss], rounding: Rounding) -> Text {
+  lines = losses.map(loss => "{loss_text(loss, rounding)}\n  {recovery_text(loss)}")
   note("Where earning more leaves less", lines)
 }
 
-fn loss_text(table: TaxTable, span: Span) -> Text {
-  start = "From an income of {grouped(span.first)}"
-  before = money(table.left(span.first), table.rounding)
-  rate = table.band_for(span.first).formula.rate()
-  cause = "each extra euro is taxed at {Fraction { ..rate, numerator: rate.numerator.mul_int(100) }.text()}%"
-  last = span.last else return "{start} up, {cause}, and what's left keeps falling from {before}."
+fn loss_text(loss: Loss, rounding: Rounding) -> Text {
+  start = "From an income of {grouped(loss.start.income)}"
+  before = money(loss.start.left, rounding)
+  cause = "each extra euro is taxed at {loss.rate.in_percent().text()}%"
+  end = loss.end else return "{start} up, {cause}, and what's left keeps falling from {before}."
 
-  end = last.add_int(1)
-  fall = "what's left falls from {before} to {money(table.left(end), table.rounding)}"
-  if span.is_one_income() {
-    "{start} to {grouped(end)}, {fall}."
+  fall = "what's left falls from {before} to {money(end.left, rounding)}"
+  if loss.is_one_euro() {
+    "{start} to {grouped(end.income)}, {fall}."
   } else {
-    "{start} to {grouped(end)}, {cause}, and {fall}."
+    "{start} to {grouped(end.income)}, {cause}, and {fall}."
   }
 }
 
-fn recovery_text(table: TaxTable, income: Integer) -> Text {
-  recovery = recovery_from(table, income) else return "No higher income makes up for that."
+fn recovery_text(loss: Loss) -> Text {
+  recovery = loss.recovery else return "No higher income makes up for that."
   "It takes an income of {grouped(recovery)} to make up for that."
 }
 

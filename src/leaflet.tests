@@ -1,4 +1,5 @@
 import ./rulebook { parse }
+import ./section { NoTable }
 
 fn formula_for(tax: Str) -> Text {
   book = parse("household \"A\" tax = {tax}")

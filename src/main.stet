@@ -8,6 +8,7 @@ import system
 import ./fraction { grouped }
 import ./leaflet
 import ./rulebook
+import ./section { NoTable }
 
 // Collapses layered tax rules into a table of income bands for each household, and prints a
 // leaflet.
@@ -25,7 +26,7 @@ fn report(exit_code: u8, message: Str) -> u8 {
   io.report(exit_code, "reckoner: {system.unquoted_line(message)}")
 }
 
-fn describe(failure: leaflet.NoTable) -> Text {
+fn describe(failure: NoTable) -> Text {
   cause = failure.cause
   "line {cause.line}: for \"{failure.household}\" at an income of {grouped(cause.income)}, "
     + "`{cause.rule}` {cause.obstacle.message}"

@@ -1,0 +1,65 @@
+// What there is to say about one household. Every edition of the leaflet is written from this, so
+// they can only differ in their wording.
+import big { Integer }
+import ./collapse { NoFormula }
+import ./fraction { Fraction }
+import ./jumps { Jump, find_jumps }
+import ./losses { find_losses }
+import ./recovery { recovery_from }
+import ./refunds { find_refund }
+import ./rounding { Rounding }
+import ./rulebook { Household, Rulebook }
+import ./rules { Rule }
+import ./span { Span }
+import ./tax_table { TaxTable }
+import ./worked_examples { Boundary, at_boundaries }
+
+// The rules can't be made into a table for this household.
+pub data NoTable { household: Text, cause: NoFormula }
+
+pub data Section {
+  rules: List<Rule>,
+  table: TaxTable,
+  jumps: List<Jump>,
+  losses: List<Loss>,
+  boundaries: List<Boundary>,
+  has_refund: Bool,
+}
+
+// What's left falls on the way from `start` to `end`, or forever. `rate` is that of the band where
+// it starts, and `recovery` is the income that makes up for it.
+pub data Loss { start: Point, end: Point?, rate: Fraction, recovery: Integer? }
+
+// An income, and the coins that are left of it after tax.
+pub data Point { income: Integer, left: Integer }
+
+pub fn Section.new(book: Rulebook, household: Household, rounding: Rounding) -> Section {
+  work_out(book.rules_for(household), rounding) catch cause {
+    fail NoTable { household: household.name, cause }
+  }
+}
+
+fn work_out(take rules: List<Rule>, rounding: Rounding) -> Section {
+  table = TaxTable.new(rules, rounding)
+  jumps = find_jumps(table)
+  losses = find_losses(table).map(span => loss_over(table, span))
+  boundaries = at_boundaries(table, rules)
+  has_refund = find_refund(table) is not none
+  Section { rules, table, jumps, losses, boundaries, has_refund }
+}
+
+fn loss_over(table: TaxTable, span: Span) -> Loss {
+  Loss {
+    start: point_at(table, span.first),
+    end: span.last.map(last => point_at(table, last.add_int(1))),
+    rate: table.band_for(span.first).formula.rate(),
+    recovery: recovery_from(table, span.first),
+  }
+}
+
+fn point_at(table: TaxTable, income: Integer) -> Point {
+  Point { income, left: table.left(income) }
+}
+
+// True if it's over a single extra euro, and not a stretch.
+pub fn Loss.is_one_euro(self) -> Bool { @end?.income == @start.income.add_int(1) }
