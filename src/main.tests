@@ -83,6 +83,30 @@ test "nothing is printed unless every household has a table" with scenarios {
   })
 }
 
+const cases = embed "../test/cases/"
+
+fn case_file(name: Str) -> Text {
+  (cases.first_where(file => file.0 == name) else panic("no file {name}")).1.utf8_lossy()
+}
+
+test "what's shown doesn't change the English leaflet" with scenarios {
+  with_tool(() => {
+    expect run_command("-", input: case_file("rule-named-show.rules"))
+      == CommandResult { stdout: case_file("rule-named-show.txt") }
+  })
+}
+
+test "a wrong `show` is refused at its line" with scenarios {
+  scale = "household \"A\"\nbrackets scale 10% above 0\nshow scale in euros as \"Barème\"\ntax = scale(income)\n"
+  clash = "household \"A\"\ngross = 10% * income\ntax = gross\nshow gross in euros as \"Revenu\"\n"
+  with_tool(() => {
+    expect run_command("-", input: scale)
+      == refusal("line 3, column 1: `scale` isn't `income`, or a fact or a rule above this `show`")
+    expect run_command("-", input: clash)
+      == refusal("line 4, column 1: another row has the label \"Revenu\"")
+  })
+}
+
 test "a missing file or operand exits with 2" with scenarios {
   with_tool(() => {
     expect run_command("x")

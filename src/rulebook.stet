@@ -1,6 +1,7 @@
 // Reads a whole rules file.
 import scan { Scanner }
 import ./expressions { Meaning, Names, read_expression }
+import ./labels { FixedRow, Labels, Row, Show, Unit }
 import ./rounding { Coin, Direction, Rounding }
 import ./rules { Bracket, Rule }
 import ./tokens { eat_word, expect_word, is_at_number, peek_word, read_number, read_quoted }
@@ -10,6 +11,7 @@ pub data Rulebook {
   rounding: Rounding? = none,
   households: List<Household> = [],
   rules: List<Rule> = [],
+  labels: Labels = Labels {},
 }
 
 // A fact, such as `shares = 2.5`, is a rule that only this household has. Every household has the
@@ -43,6 +45,11 @@ pub fn parse(text: Str) -> Rulebook {
   if reader.book.households.is_empty() { fail reader.input.error("there's no household") }
   if reader.book.rules.last()?.name != "tax" {
     fail reader.input.error("the last rule has to be `tax = ...`")
+  }
+
+  // This has to wait for the end, since a later `show` can free the label of `income` or `tax`.
+  if reader.book.labels.find_clash() is some(show) {
+    fail reader.input.error_at(show.offset, "another row has the label \"{show.row.label}\"")
   }
 
   reader.book
@@ -83,9 +90,45 @@ fn Reader.read_statement(edit self) {
   } else if eat_word(edit @input, "brackets") {
     name = @read_new_name()
     @names[name] = :brackets(read_brackets(edit @input))
+  } else if is_at_show(@input) {
+    @read_show(start)
   } else {
     @read_rule()
   }
+}
+
+// `show` isn't a keyword, so `show = ...` is a rule.
+fn is_at_show(input: Scanner) -> Bool {
+  var ahead = copy input
+  eat_word(edit ahead, "show") and not ahead.eat_token("=")
+}
+
+// Reads a line such as `show rebate in euros as "Réduction"`.
+fn Reader.read_show(edit self, start: Size) {
+  expect_word(edit @input, "show")
+  name = peek_word(edit @input)
+  if name.is_empty() { fail @input.error("expected a name") }
+  if name != "income" and @names.get(name) is not some(:rule(_)) {
+    fail @input.error_at(start, "`{name}` isn't `income`, or a fact or a rule above this `show`")
+  }
+
+  if @book.labels.shows.has(name) { fail @input.error_at(start, "`{name}` is already shown") }
+  expect_word(edit @input, name)
+  unit = read_unit(edit @input)
+  if unit is :percent and FixedRow.from_name(name) is not none {
+    fail @input.error_at(start, "`{name}` is always money, so it can't be in percent")
+  }
+
+  expect_word(edit @input, "as")
+  label = read_quoted(edit @input)
+  @book.labels.shows[name] = Show { row: Row { label, unit }, offset: start }
+}
+
+fn read_unit(edit input: Scanner) -> Unit {
+  if not eat_word(edit input, "in") { return :plain }
+  if eat_word(edit input, "euros") { return :euros }
+  if eat_word(edit input, "percent") { return :percent }
+  fail input.error("expected `euros` or `percent`")
 }
 
 fn read_rounding(edit input: Scanner) -> Rounding {

@@ -79,7 +79,7 @@ fn starts_with_thousands(rest: Str, separator: Str) -> Bool {
   rest.strip_prefix(separator) is some(after) and after.bytes.skip(0, digits) == 3
 }
 
-// Reads a title or a household's name, which is in double quotes.
+// Reads a title, a household's name or a label, which is in double quotes.
 pub fn read_quoted(edit input: Scanner) -> Text {
   if not input.eat_token("\"") { fail input.error("expected a name in double quotes") }
   text = copy input.eat_chars_while(
