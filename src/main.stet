@@ -1,4 +1,4 @@
-// reckoner RULES
+// reckoner [--public] RULES
 //
 // Reads a rules file, and prints its leaflet. The whole leaflet is made before any of it is
 // printed.
@@ -7,6 +7,7 @@ import io
 import system
 import ./fraction { grouped }
 import ./leaflet
+import ./page
 import ./rulebook
 import ./section { NoTable }
 
@@ -14,6 +15,7 @@ import ./section { NoTable }
 // leaflet.
 data Options {
   rules: cli.FileOrDash,  // the rules file, or - for standard input
+  public: Bool,           // print a web page in French instead
 }
 
 Options is cli.Cli { rules as "RULES" }
@@ -43,7 +45,10 @@ fn main() -> u8 {
     return report(bad_rules, "line {e.line}, column {e.column}: {e.message}")
   }
 
-  written = leaflet.write(book) catch e { return report(bad_rules, describe(e)) }
+  written = (if options.public { page.write(book) } else { leaflet.write(book) }) catch e {
+    return report(bad_rules, describe(e))
+  }
+
   io.with_stdout(print => print(written)) catch e {
     return report(output_lost, "the leaflet is incomplete: {e}")
   }

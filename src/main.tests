@@ -96,14 +96,36 @@ test "what's shown doesn't change the English leaflet" with scenarios {
   })
 }
 
+test "the public page is as its owner specified it" with scenarios {
+  with_tool(() => {
+    for name in ["writers-words"] {
+      expect run_command("--public -", input: case_file("{name}.rules"))
+        == CommandResult { stdout: case_file("{name}.html") }
+    }
+  })
+}
+
+test "no page is printed unless every household has a table" with scenarios {
+  households = "household \"A\": curved = 0\nhousehold \"B\": curved = 1\n"
+  rules = "{households}show curved as \"Courbe\"\ntax = curved * income * income\n"
+  with_tool(() => {
+    expect run_command("--public -", input: rules) == refusal(
+      "line 4: for \"B\" at an income of 0, `tax` multiplies two amounts that both vary with the income, so it has no table"
+    )
+  })
+}
+
 test "a wrong `show` is refused at its line" with scenarios {
   scale = "household \"A\"\nbrackets scale 10% above 0\nshow scale in euros as \"Barème\"\ntax = scale(income)\n"
   clash = "household \"A\"\ngross = 10% * income\ntax = gross\nshow gross in euros as \"Revenu\"\n"
   with_tool(() => {
-    expect run_command("-", input: scale)
-      == refusal("line 3, column 1: `scale` isn't `income`, or a fact or a rule above this `show`")
-    expect run_command("-", input: clash)
-      == refusal("line 4, column 1: another row has the label \"Revenu\"")
+    for command in ["-", "--public -"] {
+      expect run_command(command, input: scale) == refusal(
+        "line 3, column 1: `scale` isn't `income`, or a fact or a rule above this `show`"
+      )
+      expect run_command(command, input: clash)
+        == refusal("line 4, column 1: another row has the label \"Revenu\"")
+    }
   })
 }
 
