@@ -5,9 +5,10 @@ import big { Integer }
 import markup
 import ./formula { Formula }
 import ./french { euros, no_break }
+import ./jumps { Jump }
 import ./rounding { Rounding }
 import ./rulebook { Rulebook }
-import ./section { Section }
+import ./section { Loss, Section }
 import ./tax_table { TaxTable }
 
 const style: Html = embed "style.html"
@@ -17,7 +18,7 @@ pub fn write(book: Rulebook) -> Text {
   var tables = List<Html>(), has_refund = false
   for household in book.households {
     section = Section.new(book, household, rounding)
-    tables.push("<h2>{household.name}</h2>\n{band_table(section.table)}")
+    tables.push(table_with_notes(household.name, section, rounding))
     has_refund = has_refund or section.has_refund
   }
 
@@ -77,6 +78,15 @@ fn note_on_refunds(rounding: Rounding) -> Html {
   "<p>Un résultat négatif est un remboursement, et s’arrondit ainsi{no_break}: {change}.</p>\n"
 }
 
+fn table_with_notes(name: Str, section: Section, rounding: Rounding) -> Html {
+  jumps = note("Sauts de l’impôt", section.jumps.map(jump => jump_text(jump, rounding)))
+  losses = note(
+    "Quand gagner plus laisse moins",
+    section.losses.map(loss => "{loss_text(loss, rounding)} {recovery_text(loss)}"),
+  )
+  "<h2>{name}</h2>\n{band_table(section.table)}{jumps}{losses}"
+}
+
 fn band_table(table: TaxTable) -> Html {
   var rows = List<Html>()
   for band in table.bands {
@@ -95,6 +105,44 @@ fn band_table(table: TaxTable) -> Html {
 
 fn formula_text(formula: Formula, income: Str) -> Text {
   formula.text(income, french.number, french.money)
+}
+
+fn jump_text(jump: Jump, rounding: Rounding) -> Text {
+  change = jump.after.sub(jump.before)
+  "{when_income_goes(jump.income, jump.income.add_int(1))}, l’impôt "
+    + "{if change.negative { "baisse" } else { "augmente" }} de {money(change.abs(), rounding)}{no_break}: "
+    + "il passe de {money(jump.before, rounding)} à {money(jump.after, rounding)}."
+}
+
+fn loss_text(loss: Loss, rounding: Rounding) -> Text {
+  before = money(loss.start.left, rounding)
+  cause = "chaque euro en plus est imposé à {french.percentage(loss.rate)}"
+  end = loss.end
+    else return "À partir d’un revenu de {euros(loss.start.income)}, {cause}, "
+      + "et ce qui reste ne cesse de baisser depuis {before}."
+
+  start = when_income_goes(loss.start.income, end.income)
+  fall = "ce qui reste tombe de {before} à {money(end.left, rounding)}"
+  if loss.is_one_euro() { "{start}, {fall}." } else { "{start}, {cause}, et {fall}." }
+}
+
+fn recovery_text(loss: Loss) -> Text {
+  recovery = loss.recovery else return "Aucun revenu plus élevé ne compense cette perte."
+  "Il faut un revenu de {euros(recovery)} pour compenser cette perte."
+}
+
+fn when_income_goes(from: Integer, to: Integer) -> Text {
+  "Quand le revenu passe de {euros(from)} à {euros(to)}"
+}
+
+fn note(title: Str, lines: [Text]) -> Html {
+  if lines.is_empty() { "" } else { "<h3>{title}</h3>\n{bullets(lines)}" }
+}
+
+fn bullets(lines: [Text]) -> Html {
+  var items = List<Html>()
+  for line in lines { items.push("<li>{line}</li>\n") }
+  "<ul>\n{items}</ul>\n"
 }
 
 fn money(coins: Integer, rounding: Rounding) -> Text { french.money(rounding.in_euros(coins)) }

@@ -37,3 +37,33 @@ test "an apostrophe stays as it was typed" {
   expect page_for(`household "Parent d'un enfant : l’aîné &#39;" tax = 0`)
     .contains("<h2>Parent d'un enfant : l’aîné &amp;#39;</h2>")
 }
+
+fn page_of_tax(tax: Str) -> Text { page_for("household \"A\" tax = {tax}") }
+
+test "a note with nothing to report is left out" {
+  expect not page_of_tax("income").contains("<h3>")
+  with_a_drop = page_of_tax("if income <= 7 then 1 500 else 2")
+  expect with_a_drop.contains("Sauts") and not with_a_drop.contains("laisse moins")
+  steep = page_of_tax("2 * income")
+  expect steep.contains("laisse moins") and not steep.contains("Sauts")
+}
+
+test "the notes have rises, drops, single losses, stretches and endless stretches" {
+  tax = "(if income = 7 then 1 500 else 0) + 4 / 3 * min(10, max(0, income - 200)) + 2 * max(0, income - 1 000)"
+  expect page_of_tax("{tax} round down to the cent").contains("""
+    </table>
+    <h3>Sauts de l’impôt</h3>
+    <ul>
+    <li>Quand le revenu passe de 6~€ à 7~€, l’impôt augmente de 1~500~€~: il passe de 0~€ à 1~500~€.</li>
+    <li>Quand le revenu passe de 7~€ à 8~€, l’impôt baisse de 1~500~€~: il passe de 1~500~€ à 0~€.</li>
+    </ul>
+    <h3>Quand gagner plus laisse moins</h3>
+    <ul>
+    <li>Quand le revenu passe de 6~€ à 7~€, ce qui reste tombe de 6~€ à -1~493~€. Il faut un revenu de 8~€ pour compenser cette perte.</li>
+    <li>Quand le revenu passe de 200~€ à 201~€, ce qui reste tombe de 200~€ à 199,67~€. Il faut un revenu de 214~€ pour compenser cette perte.</li>
+    <li>Quand le revenu passe de 201~€ à 210~€, chaque euro en plus est imposé à 400/3~%, et ce qui reste tombe de 199,67~€ à 196,67~€. Il faut un revenu de 213~€ pour compenser cette perte.</li>
+    <li>Quand le revenu passe de 1~000~€ à 1~001~€, ce qui reste tombe de 986,67~€ à 985,67~€. Aucun revenu plus élevé ne compense cette perte.</li>
+    <li>À partir d’un revenu de 1~001~€, chaque euro en plus est imposé à 200~%, et ce qui reste ne cesse de baisser depuis 985,67~€. Aucun revenu plus élevé ne compense cette perte.</li>
+    </ul>
+    """)
+}
