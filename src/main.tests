@@ -98,7 +98,7 @@ test "what's shown doesn't change the English leaflet" with scenarios {
 
 test "the public page is as its owner specified it" with scenarios {
   with_tool(() => {
-    for name in ["writers-words"] {
+    for name in ["shown-rows", "refunds-and-fractions", "percentages-and-losses", "writers-words"] {
       expect run_command("--public -", input: case_file("{name}.rules"))
         == CommandResult { stdout: case_file("{name}.html") }
     }

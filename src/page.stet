@@ -4,22 +4,30 @@
 import big { Integer }
 import markup
 import ./formula { Formula }
+import ./fraction { Fraction }
 import ./french { euros, no_break }
 import ./jumps { Jump }
+import ./labels { Labels, Unit }
 import ./rounding { Rounding }
 import ./rulebook { Rulebook }
+import ./rules { Rule }
 import ./section { Loss, Section }
 import ./tax_table { TaxTable }
+import ./worked_examples { Boundary, Example }
 
 const style: Html = embed "style.html"
 
 pub fn write(book: Rulebook) -> Text {
   rounding = book.rounding else Rounding {}
-  var tables = List<Html>(), has_refund = false
+  var tables = List<Html>(), examples = List<Html>(), has_refund = false
   for household in book.households {
     section = Section.new(book, household, rounding)
     tables.push(table_with_notes(household.name, section, rounding))
     has_refund = has_refund or section.has_refund
+    if not section.boundaries.is_empty() { examples.push("<h3>{household.name}</h3>\n") }
+    for boundary in section.boundaries {
+      examples.push(worked_examples(boundary, section.rules, book.labels, rounding))
+    }
   }
 
   var top = List<Html>()
@@ -29,7 +37,8 @@ pub fn write(book: Rulebook) -> Text {
 
   top.push(instructions(rounding))
   if has_refund { top.push(note_on_refunds(rounding)) }
-  page = document(book.title else "Barème de l’impôt", "{top}{tables}")
+  if not examples.is_empty() { examples.insert(0, "<h2>Exemples de calcul</h2>\n") }
+  page = document(book.title else "Barème de l’impôt", "{top}{tables}{examples}")
 
   // Html escapes apostrophes too, but they have to stay as they were typed. That's safe as long as
   // the writer's words are never put in an attribute.
@@ -133,6 +142,45 @@ fn recovery_text(loss: Loss) -> Text {
 
 fn when_income_goes(from: Integer, to: Integer) -> Text {
   "Quand le revenu passe de {euros(from)} à {euros(to)}"
+}
+
+fn worked_examples(boundary: Boundary, rules: [Rule], labels: Labels, rounding: Rounding) -> Html {
+  (below, above) = (boundary.below, boundary.above)
+  var rows = List<Html>()
+  for at, rule in rules {
+    row = labels.row_for(rule.name) else continue
+    (lower, upper) = (figure(below.amounts[at], row.unit), figure(above.amounts[at], row.unit))
+    rows.push("<tr><th>{row.label}</th><td>{lower}</td><td>{upper}</td></tr>\n")
+  }
+
+  """
+    <table class="example">
+    <tr><th>{labels.label_of(:income)}</th><th>{euros(below.income)}</th><th>{euros(above.income)}</th></tr>
+    {rows}</table>
+    {bullets([calculation(below, rounding), calculation(above, rounding)])}
+    """
+}
+
+fn figure(amount: Fraction, unit: Unit) -> Text {
+  match unit {
+    :plain => french.number(amount)
+    :euros => french.money(amount)
+    :percent => french.percentage(amount)
+  }
+}
+
+fn calculation(example: Example, rounding: Rounding) -> Text {
+  income = euros(example.income)
+  exact = example.formula.at(example.income)
+  working = if example.formula.is_fixed() {
+    "le montant fixe de {french.money(exact)}"
+  } else {
+    "{formula_text(example.formula, income)} = {french.money(exact)}"
+  }
+
+  coins = rounding.coins(exact)
+  kind = if coins.negative { "remboursement" } else { "impôt" }
+  "Pour {income}, le barème donne {working}, soit un {kind} de {money(coins.abs(), rounding)}."
 }
 
 fn note(title: Str, lines: [Text]) -> Html {

@@ -67,3 +67,26 @@ test "the notes have rises, drops, single losses, stretches and endless stretche
     </ul>
     """)
 }
+
+test "a household with no boundary has no examples" {
+  households = `household "A": n = 0 household "B": n = 1 household "C": n = 0`
+  page = page_for("{households} tax = n * max(0, income - 5)")
+  expect page.lines().filter(line => line.starts_with("<h2>") or line.starts_with("<h3>"))
+    == ["<h2>A</h2>", "<h2>B</h2>", "<h2>C</h2>", "<h2>Exemples de calcul</h2>", "<h3>B</h3>"]
+  expect not page_for("{households} tax = n * income").contains("Exemples")
+}
+
+// Returns how the example for a fixed amount ends.
+fn ending_for(rounding: Str, amount: Str) -> Text {
+  page = page_of_tax("if income <= 5 then {amount} else 100 round {rounding}")
+  (page.cut_text(", soit ").1 else panic("no example")).cut_text("</li>").0
+}
+
+test ending_for {
+  "to the nearest euro", "-0.5"  => "un impôt de 0~€."
+  "to the nearest euro", "-0.51" => "un remboursement de 1~€."
+  "up to the euro", "-0.99"      => "un impôt de 0~€."
+  "down to the cent", "-0.001"   => "un remboursement de 0,01~€."
+  "down to the cent", "0"        => "un impôt de 0~€."
+  "up to the cent", "-1 234.5"   => "un remboursement de 1~234,50~€."
+}
