@@ -6,7 +6,7 @@ import ./model { Household }
 import ./rulebook
 import ./samples { make_sample }
 
-fn number(text: Str) -> Exact {
+pub fn number(text: Str) -> Exact {
   plain = text.replace(" ", "")
   (decimal, divisor) = plain.cut('/')
   var top: i128 = 0, bottom: i128 = (divisor else "1").to_int() else panic("bad number {text}")
@@ -25,13 +25,13 @@ fn whole(text: Str) -> i128 {
 }
 
 // Returns what follows `start`, up to `end` or else all of it.
-fn between(text: Str, start: Str, end: Str) -> Text {
+pub fn between(text: Str, start: Str, end: Str) -> Text {
   (text.cut_text(start).1 else panic("no `{start}` in {text}")).cut_text(end).0
 }
 
 // Returns the numbers that stand for each `#` in the pattern, or none if the line is worded
 // otherwise.
-fn figures(line: Str, pattern: Str) -> List<Exact>? {
+pub fn figures(line: Str, pattern: Str) -> List<Exact>? {
   words = pattern.split('#').list()
   var rest = try line.strip_prefix(words[0]), found = List<Exact>()
   for at in 1..words.size {
@@ -51,7 +51,7 @@ fn figures(line: Str, pattern: Str) -> List<Exact>? {
 }
 
 // Returns the lines under a note's title.
-fn note_in(printed: Str, title: Str) -> List<Text> {
+pub fn note_in(printed: Str, title: Str) -> List<Text> {
   note = between(printed, "\n\n{title}", "\n\n")
   if note == ": none" { return [] }
   expect note.starts_with("\n")
@@ -74,7 +74,7 @@ fn work_out(formula: Str, income: i128) -> Exact {
   }
 }
 
-fn cells_in(line: Str) -> List<Text> {
+pub fn cells_in(line: Str) -> List<Text> {
   line.split_text("  ").filter(cell => not cell.is_blank()).map(cell => copy cell.trim())
 }
 
@@ -132,7 +132,7 @@ fn for_each_household(seed: u64, check: fn(Case)) {
   }
 }
 
-fn is_heading(paragraph: Str) -> Bool { paragraph.ends_with("--") }
+pub fn is_heading(paragraph: Str) -> Bool { paragraph.ends_with("--") }
 
 // These are the lowest incomes, others spread over the rules' amounts and far beyond them, and
 // those in the middle of each band and around its ends.
