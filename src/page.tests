@@ -1,3 +1,4 @@
+import html
 import ./rulebook { parse }
 
 // Returns the page, with a `~` for each no-break space.
@@ -89,4 +90,62 @@ test ending_for {
   "down to the cent", "-0.001"   => "un remboursement de 0,01~€."
   "down to the cent", "0"        => "un impôt de 0~€."
   "up to the cent", "-1 234.5"   => "un remboursement de 1~234,50~€."
+}
+
+// The words are in the title, a household's name and each kind of label.
+fn page_with(words: Str) -> Text {
+  write(parse("""
+    title "{words}"
+    household "{words}": n = 1
+    tax = max(0, income - 5)
+    show income as "1{words}"  show n as "2{words}"  show tax as "3{words}"
+    """))
+}
+
+// An HTML tokenizer has to find the same tags as with harmless words, and these words as text.
+fn check_words(words: Str) {
+  (page, harmless) = (page_with(words), page_with("WORDS"))
+  expected: List<html.Token> = html.tokens(harmless).map(token => {
+    if token is :text(text) { html.Token.text(text.replace("WORDS", words)) } else { token }
+  })
+
+  expect html.tokens(page) == expected
+  escaped = words.replace("&", "&amp;").replace("<", "&lt;").replace(">", "&gt;")
+  expect page == harmless.replace("WORDS", escaped)
+}
+
+const tempting: List<Text> = [
+  "<",
+  ">",
+  "&",
+  "'",
+  "</title>",
+  "<script>",
+  "<!--",
+  "-->",
+  "&lt;",
+  "&#39;",
+  "#39;",
+  "amp;",
+  "\\",
+  "\{title}",
+  "1 234.5",
+  "5 % : €",
+  "revenu",
+]
+
+test "the writer's words are never markup, and are never restyled" (picks: List<u8>) {
+  check_words("a" + picks.map(pick => tempting[Int(pick) % tempting.size]).join(""))
+}
+
+test "every character of the Latin alphabets can be in the writer's words" {
+  var words = ""
+  for code in 0x21..0x250 {
+    character = Char.of(u32(code)) else panic("it's a character")
+    if character != '"' and character != '\u{a0}' and not character.is_unsafe_to_print() {
+      words.push_char(character)
+    }
+  }
+
+  check_words(words)
 }
