@@ -25,3 +25,11 @@ rebated = max(0, capped - décote)
 
 # Less than 61 isn't collected.
 tax = if rebated < 61 then 0 else rebated
+
+# The rows of the worked examples on the public page.
+show income as "Revenu net imposable"
+show shares as "Nombre de parts"
+show with_shares in euros as "Impôt selon le quotient familial"
+show capped in euros as "Impôt après plafonnement"
+show décote in euros as "Décote"
+show rebated in euros as "Impôt après décote"

@@ -7,16 +7,30 @@ set -eu
   echo 'household "A": shares = 2.5 brackets scale'
   seq 1000 | awk '{ print ($1 % 2 ? "10%" : "20%"), "above", $1 * 100 }'
   echo 'tax = shares * scale(income / shares)'
-} | "$PROGRAM" - > out
+} > brackets.rules
+"$PROGRAM" brackets.rules > out
 test "$(grep -c '^Worked examples' out)" = 1000
 grep -qF '250 001   and up  income × 0.2 - 12 550' out
+"$PROGRAM" --public brackets.rules > out
+test "$(grep -c '^<table class="example">' out)" = 1000
 
 # 5 000 households, each with one point where earning more leaves less.
 {
   seq 5000 | awk '{ print "household \"" $1 "\": limit =", $1 }'
   echo 'tax = if income > limit then 61 else 0'
-} | "$PROGRAM" - > out
+} > households.rules
+"$PROGRAM" households.rules > out
 test "$(grep -c "what's left falls" out)" = 5000
+"$PROGRAM" --public households.rules > out
+test "$(grep -c 'ce qui reste tombe' out)" = 5000
+
+# 20 000 rules, which are all shown.
+{
+  echo 'household "A"'
+  seq 20000 | sed 's/.*/rule& = & show rule& as "Ligne &"/'
+  echo 'tax = max(0, income - 5)'
+} | "$PROGRAM" --public - > out
+test "$(grep -c '^<tr><th>Ligne ' out)" = 20000
 
 # Numbers that no machine word could hold.
 echo 'household "A" tax = max(0, income / 3 - 1 000 000 000 000 000 000 000 000 000 000 000 000 000)' |

@@ -22,6 +22,8 @@ examples=$(dirname "$0")/../examples
 cp "$examples/income-tax.rules" .
 expect_exit 0 "$PROGRAM" income-tax.rules
 diff "$examples/income-tax.txt" out
+expect_exit 0 "$PROGRAM" --public income-tax.rules
+diff "$examples/income-tax.html" out
 
 echo 'household "A" tax = income * income' > curve.rules
 expect_exit 1 "$PROGRAM" curve.rules
