@@ -31,15 +31,32 @@ pub fn Labels.label_of(self, fixed: FixedRow) -> Text {
 
 // Returns the first `show` whose label is on an earlier one, or on a row that has kept its default.
 pub fn Labels.find_clash(self) -> Show? {
+  // A reader never meets two rows with one label.
+  claim every a: Text, b: Text {
+    if result is none and a != b { not @share_a_label(a, b) }
+  }
+
   var taken = Set<Text>()
   for fixed in FixedRow.all {
     if not @shows.has(fixed.name) { taken.add(fixed.default_label) }
   }
 
   for _, show in @shows {
+    invariant every a: Text {
+      if not _rest.has(a) and @row_for(a) is some(row) { taken.has(row.label) }
+    }
+
+    invariant every a: Text, b: Text {
+      if a != b and not _rest.has(a) and not _rest.has(b) { not @share_a_label(a, b) }
+    }
+
     if taken.has(show.row.label) { return show }
     taken.add(show.row.label)
   }
 
   none
+}
+
+spec fn Labels.share_a_label(self, a: Str, b: Str) -> Bool {
+  @row_for(a) is some(first) and @row_for(b) is some(second) and first.label == second.label
 }

@@ -40,12 +40,52 @@ pub fn Section.new(book: Rulebook, household: Household, rounding: Rounding) -> 
 }
 
 fn work_out(take rules: List<Rule>, rounding: Rounding) -> Section {
+  claim if succeeds {
+    result.rules == old rules and result.table.rounding == rounding
+  }
+
+  claim if succeeds { result.table.is_exact(result.rules) }
+  claim if succeeds { result.jumps == find_jumps(result.table) }
+  claim if succeeds {
+    result.boundaries == at_boundaries(result.table, result.rules)
+  }
+
+  claim if succeeds { result.has_refund == (find_refund(result.table) is not none) }
+  claim if succeeds {
+    spans = find_losses(result.table)
+    result.losses.size == spans.size
+      and every i, loss in result.losses { loss.is_over(result.table, spans[i]) }
+  }
+
+  claim if succeeds {
+    every loss in result.losses {
+      loss.recovery == recovery_from(result.table, loss.start.income)
+    }
+  }
+
   table = TaxTable.new(rules, rounding)
   jumps = find_jumps(table)
   losses = find_losses(table).map(span => loss_over(table, span))
   boundaries = at_boundaries(table, rules)
   has_refund = find_refund(table) is not none
   Section { rules, table, jumps, losses, boundaries, has_refund }
+}
+
+// True if the loss goes from the span's first income to the one after its last, with the table's
+// figures.
+spec fn Loss.is_over(self, table: TaxTable, span: Span) -> Bool {
+  first = span.first.value()
+  @start.is_at(table, first)
+    and @rate == table.formula_at(first).rate()
+    and if span.last is some(last) {
+      @end is some(end) and end.is_at(table, last.value() + 1)
+    } else {
+      @end is none
+    }
+}
+
+spec fn Point.is_at(self, table: TaxTable, income: Int) -> Bool {
+  @income.value() == income and @left.value() == table.left_at(income)
 }
 
 fn loss_over(table: TaxTable, span: Span) -> Loss {
