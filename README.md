@@ -6,8 +6,9 @@ leaves less, and worked examples on both sides of every boundary. All arithmetic
 
     stet build
     tmp/main examples/income-tax.rules > leaflet.txt
+    tmp/main --public examples/income-tax.rules > leaflet.html    # the public edition, in French
 
-Here is part of [that leaflet](examples/income-tax.txt):
+Here is part of [the English leaflet](examples/income-tax.txt):
 
     Income from       to  Tax
               0   17 139  0
@@ -78,6 +79,47 @@ and 12 seconds for 4 000.
 A rule that multiplies two amounts that both vary with the income, or divides by such an amount,
 makes a curve. It's refused, with its line, the household and the income.
 
+## The public edition
+`--public` prints one self-contained web page in French instead, ready to post or print, such as
+[this one](examples/income-tax.html). It has the same bands, jumps, losses and boundaries as the
+English leaflet. Errors stay in English with the same exit codes, and a refusal prints no page.
+
+- **Order.** First come the title (by default "Barème de l’impôt") and the instructions, with the
+  line on refunds exactly when the English leaflet has it. Then comes each household's table, with
+  those of its notes that have something to report. All worked examples go last, by household, under
+  "Exemples de calcul". A household with no boundary is left out there, and so is that heading if
+  none has one.
+- **Rounding** is "à l’euro" or "au centime", and then "inférieur", "supérieur", or "le plus proche"
+  with a sentence on halves.
+- **Figures** have the English leaflet's digits, with a decimal comma, and money has `€`, as in
+  `1 242,34 €` or `100/3 €`. A no-break space (U+00A0) goes between thousands, and before `€`, `%`
+  and a colon.
+- **Refunds.** An example whose rounded tax is below zero ends "soit un remboursement de 13 €". Any
+  other ends "soit un impôt de", even if its tax was below zero before rounding. Tables and notes
+  keep their minus signs.
+- **Your words** (the title, names and labels) are printed as they were read, and are never
+  translated or restyled, so write them in French. `&`, `<` and `>` become `&amp;`, `&lt;` and `&gt;`.
+
+### Choosing the rows of the examples
+
+    show income as "Revenu net imposable"
+    show shares as "Nombre de parts"            # 2,5
+    show rebate in euros as "Réduction"         # 2,50 €
+    show rate in percent as "Taux appliqué"     # 250 %
+
+- A `show` names `income`, or a fact or a rule above it. It may come after `tax`. Its label is read
+  as a household's name is.
+- Facts and rules with no `show` are left out. Rows keep the English examples' order, whatever the
+  order of the `show` lines.
+- `income` is always the first row, "Revenu", and `tax` the last, "Impôt avant arrondi". Both are
+  always money, and a `show` relabels them. For `income`, it also adds the line "Revenu à retenir"
+  under the title, so that readers know which income to look up.
+- These are refused with exit code 1 and the line of the `show`, with or without `--public`: any
+  other name, including a scale's; a name shown twice; `in percent` on `income` or `tax`; and a label
+  that another row has once all the `show` lines are read. Where two lines clash, the later is given.
+- What's shown never changes the English leaflet. `show`, `as`, `in`, `euros` and `percent` can still
+  be the names of facts, scales and rules.
+
 ## What's proved
 These hold for any rules that have been read and accepted, and for whole incomes of any size:
 - **The table.** Its tax is exactly the tax that the rules give, rounded once at the end. Every
@@ -104,16 +146,24 @@ These hold for any rules that have been read and accepted, and for whole incomes
 - **Worked examples.** There's one for the last income below each boundary, and one for the first
   above it. Each has the amount that every rule gives, and its band's formula, which comes to the
   rules' tax.
+- **Labels.** If the search for a clash finds none, no two rows of the page's examples have the same
+  label. Refusing a file that has a clash, and accepting one that hasn't, are only tested.
 
 The proofs start from the rules as they were read, whose meaning is defined in src/rules.stet, with
-rounding in src/rounding.stet. They stop at the numbers that src/leaflet.stet is given to print.
+rounding in src/rounding.stet. They stop at the figures that src/section.stet gathers for a
+household, from which both the English leaflet and the public page are written.
 They rely on the claims of Stet's `big` library, and say nothing of a run that's refused, panics or
 doesn't finish.
 
 ## What's only tested
-- Reading the rules file, refusing points between thousands, and giving each household its own facts.
+- Reading the rules file, refusing points between thousands and wrong `show` lines, and giving each
+  household its own facts.
 - Writing the leaflet: the sentence on how to round, that each figure is in its place and unrounded,
   and the figures that are worked out as it's written, such as the size of a jump.
+- Writing the page: its wording, its rows, and that it has every band, jump, loss and boundary of the
+  English leaflet, with exactly the same values.
+- That your words are printed unchanged, and never act as markup. The page is built with Stet's
+  `Html` type, which escapes all that's put in it, and then only its apostrophes are put back.
 - That the line on refunds is printed once if one was found for any household, and otherwise not at
   all, and the figures in it.
 - That no jump or loss is listed twice, and that a loss across a boundary has its own line.
@@ -123,7 +173,8 @@ The tests make up rules files (src/samples.tests) with up to three households, e
 comparison, and all six roundings. They read the printed leaflets back as the public would
 (src/printed.tests), and compare every figure with a separate model (src/model.tests). That's done
 at the lowest incomes, around every boundary, inside every band, and at incomes up to 10^20. Each
-file has to give the same leaflet with comments, any line endings and any of the spaces above.
+file has to give the same leaflet with comments, any line endings and any of the spaces above. With
+made-up `show` lines, its page is then read beside its leaflet, line by line (src/editions.tests).
 
 ## What's checked as it runs
 Cancelling a fraction has to leave no remainder, and a rule can only use the rules above it. If a
