@@ -1,7 +1,12 @@
 # Notes
 
 ## Open questions about the spec
-None.
+- **Should `--cents` round the formulas too?** Its ticket asks for the page's amounts to the cent, but
+  a rounded formula breaks rules 1 and 2, which it doesn't name. In the example, a single person with
+  18 138 € owes 221 €, and would work out 220 € if `2 677,49885 €` read `2 677,50 €`. So a table's
+  formulas and fixed amounts stay exact, and so does the formula in an example's calculation.
+- **And the line on refunds?** With a tax that's rounded down to the cent, it would read "-12,50 €
+  devient -12,51 €", which breaks rule 9. So it keeps its `-12,505 €`.
 
 ## Rules that must always hold
 1. For any whole income, the table gives me exactly the tax that the original rules give.
@@ -15,12 +20,18 @@ None.
 9. If any income in the leaflet gives a result below zero, the leaflet says that it's a refund and
    how it's rounded. Otherwise it doesn't speak of refunds.
 10. The public page has every band, jump, loss and boundary of the English leaflet, and each figure
-    has exactly the same value.
+    has exactly the same value, except for the amounts that `--cents` rounds.
 11. Nothing that I write in a title, a name or a label ever acts as markup.
+12. An amount on the page is never more than half a cent from the true one.
+13. Without `--cents`, no amount is rounded for show, on the page or in the English leaflet.
 
 ## Other rules that a user would notice
 - The leaflet is in English, and its numbers are written `11 294.50`. The public page is in French,
   and has `11 294,50 €`. Errors are always in English.
+- With `--cents`, the tax that ends an example is still rounded from the true amount. So 0.499 reads
+  "≈ 0,50 €, soit un impôt de 0 €".
+- With `--cents`, the amount after "le montant fixe de" is an example's result, so it's written to
+  the cent, though the table has it exactly. That sentence has no `=`, so it gets no `≈`.
 - On the page, only `&`, `<` and `>` are escaped. An apostrophe in my words stays as I typed it.
 - Two labels clash only if they're the same text once read, as two households' names do. So
   "Revenu" and "revenu" don't clash.
