@@ -1,4 +1,4 @@
-// reckoner [--public] RULES
+// reckoner [--public [--cents]] RULES
 //
 // Reads a rules file, and prints its leaflet. The whole leaflet is made before any of it is
 // printed.
@@ -8,6 +8,7 @@ import system
 import ./fraction { grouped }
 import ./leaflet
 import ./page
+import ./precision { Precision }
 import ./rulebook
 import ./section { NoTable }
 
@@ -16,7 +17,8 @@ import ./section { NoTable }
 data Options {
   rules: cli.FileOrDash,  // the rules file, or - for standard input
   public: Bool,           // print a web page in French instead
-}
+  cents: Bool,            // with --public, write the worked examples' amounts to the nearest cent
+} where public or not cents, "--cents only goes with --public"
 
 Options is cli.Cli { rules as "RULES" }
 
@@ -45,7 +47,12 @@ fn main() -> u8 {
     return report(bad_rules, "line {e.line}, column {e.column}: {e.message}")
   }
 
-  written = (if options.public { page.write(book) } else { leaflet.write(book) }) catch e {
+  precision: Precision = if options.cents { :cents } else { :exact }
+  written = (if options.public {
+    page.write(book, precision)
+  } else {
+    leaflet.write(book)
+  }) catch e {
     return report(bad_rules, describe(e))
   }
 

@@ -105,6 +105,39 @@ test "the public page is as its owner specified it" with scenarios {
   })
 }
 
+test "the page in cents is as its owner specified it" with scenarios {
+  with_tool(() => {
+    for name in ["rebate", "thirds", "halves", "refund", "notes"] {
+      for command in ["--public --cents -", "--cents --public -"] {
+        expect run_command(command, input: case_file("cents-{name}.rules"))
+          == CommandResult { stdout: case_file("cents-{name}.html") }
+      }
+    }
+  })
+}
+
+test "--cents only goes with --public, and the help says so" with scenarios {
+  with_tool(() => {
+    expect run_command("--cents -", input: case_file("cents-notes.rules")) == CommandResult {
+      exit_code: 2,
+      stderr: "reckoner: --cents only goes with --public (see --help)\n",
+    }
+
+    expect run_command("--help").stdout.contains("--cents   with --public, ")
+  })
+}
+
+test "a curve is refused in the same way with --cents" with scenarios {
+  rules = "household \"Seul\": shares = 1\ntax = income * income / 1 000\n"
+  with_tool(() => {
+    for command in ["--public -", "--public --cents -"] {
+      expect run_command(command, input: rules) == refusal(
+        "line 2: for \"Seul\" at an income of 0, `tax` multiplies two amounts that both vary with the income, so it has no table"
+      )
+    }
+  })
+}
+
 test "no page is printed unless every household has a table" with scenarios {
   households = "household \"A\": curved = 0\nhousehold \"B\": curved = 1\n"
   rules = "{households}show curved as \"Courbe\"\ntax = curved * income * income\n"
@@ -119,7 +152,7 @@ test "a wrong `show` is refused at its line" with scenarios {
   scale = "household \"A\"\nbrackets scale 10% above 0\nshow scale in euros as \"Barème\"\ntax = scale(income)\n"
   clash = "household \"A\"\ngross = 10% * income\ntax = gross\nshow gross in euros as \"Revenu\"\n"
   with_tool(() => {
-    for command in ["-", "--public -"] {
+    for command in ["-", "--public -", "--public --cents -"] {
       expect run_command(command, input: scale) == refusal(
         "line 3, column 1: `scale` isn't `income`, or a fact or a rule above this `show`"
       )

@@ -8,6 +8,7 @@ import ./fraction { Fraction }
 import ./french { euros, no_break }
 import ./jumps { Jump }
 import ./labels { Labels, Unit }
+import ./precision { Precision }
 import ./rounding { Rounding }
 import ./rulebook { Rulebook }
 import ./rules { Rule }
@@ -17,7 +18,9 @@ import ./worked_examples { Boundary, Example }
 
 const style: Html = embed "style.html"
 
-pub fn write(book: Rulebook) -> Text {
+// Only the worked examples need the precision. Incomes and the notes' amounts are whole cents
+// already, and the formulas and the line on refunds have to be exact.
+pub fn write(book: Rulebook, precision: Precision = :exact) -> Text {
   rounding = book.rounding else Rounding {}
   var tables = List<Html>(), examples = List<Html>(), has_refund = false
   for household in book.households {
@@ -26,7 +29,7 @@ pub fn write(book: Rulebook) -> Text {
     has_refund = has_refund or section.has_refund
     if not section.boundaries.is_empty() { examples.push("<h3>{household.name}</h3>\n") }
     for boundary in section.boundaries {
-      examples.push(worked_examples(boundary, section.rules, book.labels, rounding))
+      examples.push(worked_examples(boundary, section.rules, book.labels, rounding, precision))
     }
   }
 
@@ -81,6 +84,8 @@ fn instructions(rounding: Rounding) -> Html {
     """
 }
 
+// The example is halfway between two coins, so it would teach the wrong rounding if it lost a
+// digit.
 fn note_on_refunds(rounding: Rounding) -> Html {
   example = rounding.halfway_refund()
   change = "{french.money(example)} devient {money(rounding.coins(example), rounding)}"
@@ -112,6 +117,8 @@ fn band_table(table: TaxTable) -> Html {
     """
 }
 
+// A formula is never rounded, even if it's just an amount, since readers work out their tax from
+// it.
 fn formula_text(formula: Formula, income: Str) -> Text {
   formula.text(income, french.number, french.money)
 }
@@ -144,12 +151,19 @@ fn when_income_goes(from: Integer, to: Integer) -> Text {
   "Quand le revenu passe de {euros(from)} à {euros(to)}"
 }
 
-fn worked_examples(boundary: Boundary, rules: [Rule], labels: Labels, rounding: Rounding) -> Html {
+fn worked_examples(
+  boundary: Boundary,
+  rules: [Rule],
+  labels: Labels,
+  rounding: Rounding,
+  precision: Precision,
+) -> Html {
   (below, above) = (boundary.below, boundary.above)
   var rows = List<Html>()
   for at, rule in rules {
     row = labels.row_for(rule.name) else continue
-    (lower, upper) = (figure(below.amounts[at], row.unit), figure(above.amounts[at], row.unit))
+    lower = figure(below.amounts[at], row.unit, precision)
+    upper = figure(above.amounts[at], row.unit, precision)
     rows.push("<tr><th>{row.label}</th><td>{lower}</td><td>{upper}</td></tr>\n")
   }
 
@@ -157,25 +171,27 @@ fn worked_examples(boundary: Boundary, rules: [Rule], labels: Labels, rounding: 
     <table class="example">
     <tr><th>{labels.label_of(:income)}</th><th>{euros(below.income)}</th><th>{euros(above.income)}</th></tr>
     {rows}</table>
-    {bullets([calculation(below, rounding), calculation(above, rounding)])}
+    {bullets([calculation(below, rounding, precision), calculation(above, rounding, precision)])}
     """
 }
 
-fn figure(amount: Fraction, unit: Unit) -> Text {
+fn figure(amount: Fraction, unit: Unit, precision: Precision) -> Text {
   match unit {
     :plain => french.number(amount)
-    :euros => french.money(amount)
+    :euros => french.money(precision.shown(amount))
     :percent => french.percentage(amount)
   }
 }
 
-fn calculation(example: Example, rounding: Rounding) -> Text {
+fn calculation(example: Example, rounding: Rounding, precision: Precision) -> Text {
   income = euros(example.income)
   exact = example.formula.at(example.income)
+  shown = french.money(precision.shown(exact))
   working = if example.formula.is_fixed() {
-    "le montant fixe de {french.money(exact)}"
+    "le montant fixe de {shown}"
   } else {
-    "{formula_text(example.formula, income)} = {french.money(exact)}"
+    sign = if precision.changes(exact) { "≈" } else { "=" }
+    "{formula_text(example.formula, income)} {sign} {shown}"
   }
 
   coins = rounding.coins(exact)

@@ -149,3 +149,34 @@ test "every character of the Latin alphabets can be in the writer's words" {
 
   check_words(words)
 }
+
+fn page_in_cents(rounding: Str, tax: Str) -> Text {
+  write(parse("round {rounding} household \"A\" tax = {tax}"), :cents).replace("\u{a0}", "~")
+}
+
+// With 2 677,50 €, an income of 18 138 € would owe 220 €, and not 221 €.
+test "in cents, a formula keeps all its digits, in the table and in a calculation" {
+  page = page_in_cents(
+    "to the nearest euro",
+    "if income < 18 138 then 0 else 0.159775 * income - 2 677.49885",
+  )
+  expect page.contains("<td>revenu × 0,159775 - 2~677,49885~€</td>")
+  expect page.contains(" 18~138~€ × 0,159775 - 2~677,49885~€ ≈ 220,50~€, soit un impôt de 221~€.")
+}
+
+test "in cents, a fixed amount is exact in the table, and no tax is rounded twice" {
+  page = page_in_cents("to the nearest euro", "if income <= 5 then 0.499 else income + 0.499")
+  expect page.contains("<td>0,499~€</td>") and page.contains("<td>revenu × 1 + 0,499~€</td>")
+  expect page.contains(" le montant fixe de 0,50~€, soit un impôt de 0~€.")
+  expect page.contains(" 6~€ × 1 + 0,499~€ ≈ 6,50~€, soit un impôt de 6~€.")
+}
+
+test "in cents, the line on refunds still rounds a half cent" {
+  for (direction, rounded) in [
+    ("to the nearest", "-12,50"),
+    ("down to the", "-12,51"),
+    ("up to the", "-12,50"),
+  ] {
+    expect page_in_cents("{direction} cent", "-1").contains(": -12,505~€ devient {rounded}~€.")
+  }
+}

@@ -1,0 +1,3 @@
+round to the nearest cent
+household "Seul": shares = 1
+tax = if income <= 1 000 then 0 else income / 3 - 300
