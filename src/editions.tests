@@ -4,16 +4,17 @@ import random
 import ./exact { exact }
 import ./leaflet
 import ./page
+import ./precision { Precision }
 import ./printed { between, cells_in, figures, is_heading, note_in, number }
 import ./rulebook { parse }
 import ./samples { make_sample }
 
 // The page's lines that haven't been read yet. A `~` is a no-break space, and a `|` parts two
 // cells.
-type Reader { lines: List<Text> }
+type Reader { lines: List<Text>, precision: Precision }
 
 // Starts at the first household.
-fn Reader.new(source: Str) -> Reader {
+fn Reader.new(source: Str, precision: Precision) -> Reader {
   var text = "", is_in_tag = false
   body = source.cut_text("<h2>").1 else panic("no household")
   for character in body.replace("><t", ">|<t").replace("\u{a0}", "~").chars {
@@ -25,7 +26,7 @@ fn Reader.new(source: Str) -> Reader {
   }
 
   lines = text.lines().filter(line => not line.is_empty()).map(line => copy line.trim_prefix("|"))
-  Reader { lines: lines.reversed() }
+  Reader { lines: lines.reversed(), precision }
 }
 
 fn Reader.next(edit self) -> Text { @lines.pop() else panic("the page ends too soon") }
@@ -44,6 +45,17 @@ fn in_french(figure: Str) -> Text {
 }
 
 fn euros(figure: Str) -> Text { "{in_french(figure)}~€" }
+
+// Translates an amount of money in a worked example. Formulas and notes never depend on the
+// precision.
+fn worked_amount(english: Str, precision: Precision) -> Text {
+  if precision is :exact { return euros(english) }
+  cents = number(english).times(exact(100)).plus(exact(1, 2)).floor()
+  size = if cents < 0 { -cents } else { cents }
+  decimals = if size % 100 == 0 { "" } else { ".{Int(size % 100).zero_pad(2)}" }
+  whole = Int(size / 100).with_commas().replace(",", " ")
+  euros("{if cents < 0 { "-" } else { "" }}{whole}{decimals}")
+}
 
 // Translates a band's formula, or the same with an income filled in.
 fn formula(english: Str) -> Text {
@@ -104,12 +116,14 @@ fn sentence(line: Str) -> Text {
   translated
 }
 
-fn calculation(line: Str, income: Str) -> Text {
+fn calculation(line: Str, income: Str, precision: Precision) -> Text {
   (working, some(tax)) = line.cut_text(", so the tax is ") else panic("unclear example: {line}")
   french = if working.cut_text(" = ") is (product, some(amount)) {
-    "{formula(product)} = {euros(amount)}"
+    shown = worked_amount(amount, precision)
+    "{formula(product)} {if shown == euros(amount) { "=" } else { "≈" }} {shown}"
   } else {
-    "le montant fixe de {euros(working.trim_prefix("{income} has the fixed amount "))}"
+    amount = working.trim_prefix("{income} has the fixed amount ")
+    "le montant fixe de {worked_amount(amount, precision)}"
   }
 
   kind = if tax.starts_with("-") { "remboursement" } else { "impôt" }
@@ -144,31 +158,33 @@ fn Reader.check_example(edit self, english: Str, units: Units) {
     if name == "income" or name == "tax" {
       default = if name == "income" { "Revenu" } else { "Impôt avant arrondi" }
       label = if units.has(name) { "Case {name}" } else { default }
-      expect @next() == "{label}|{euros(cells[1])}|{euros(cells[2])}"
+      (lower, upper) = (worked_amount(cells[1], @precision), worked_amount(cells[2], @precision))
+      expect @next() == "{label}|{lower}|{upper}"
     } else if units.get(name) is some(unit) {
       row = @next()
       [label, lower, upper] = row.split('|').list() else panic("unclear row: {row}")
       expect label == "Case {name}"
-      check_cell(lower, cells[1], unit)
-      check_cell(upper, cells[2], unit)
+      check_cell(lower, cells[1], unit, @precision)
+      check_cell(upper, cells[2], unit, @precision)
     }
   }
 
   for side, line in lines.last_items(2) {
-    expect @next() == calculation(line.trim_prefix("  By the table:").trim(), rows[0][1 + side])
+    working = line.trim_prefix("  By the table:").trim()
+    expect @next() == calculation(working, rows[0][1 + side], @precision)
   }
 }
 
-fn check_cell(french: Str, english: Str, unit: Str) {
+fn check_cell(french: Str, english: Str, unit: Str, precision: Precision) {
   plain = french.replace("~", "").replace(",", ".")
   match unit {
-    "in euros" => expect french == euros(english)
+    "in euros" => expect french == worked_amount(english, precision)
     "in percent" => expect figures(plain, "#%") == [number(english).times(exact(100))]
     else => expect number(plain) == number(english)
   }
 }
 
-test "the page has all of the English leaflet's figures, and no others" (seed: u64) {
+fn check_page(seed: u64, precision: Precision) {
   sample = make_sample(seed)
   var rng = random.new(seed), names = sample.households[0].rules.map(rule => rule.0)
   names.push("income")
@@ -181,7 +197,7 @@ test "the page has all of the English leaflet's figures, and no others" (seed: u
     rules.add("show {name} {units[name]} as \"Case {name}\"\n")
   }
 
-  (english, french) = (leaflet.write(parse(rules)), page.write(parse(rules)))
+  (english, french) = (leaflet.write(parse(rules)), page.write(parse(rules), precision))
   expect english == leaflet.write(parse(sample.text))
   expect french.count("Un résultat négatif") == english.count("A result below zero")
   expect english.contains("refund") or not french.contains("remboursement")
@@ -190,7 +206,7 @@ test "the page has all of the English leaflet's figures, and no others" (seed: u
   sections = paragraphs
     .split_where(paragraph => is_heading(paragraph))[1..]
     .map(section => "\n\n{section.join("\n\n")}\n\n")
-  var reader = Reader.new(french)
+  var reader = Reader.new(french, precision)
   for at, household in sample.households {
     expect reader.next() == household.name
     reader.check_table_and_notes(sections[at])
@@ -204,4 +220,14 @@ test "the page has all of the English leaflet's figures, and no others" (seed: u
   }
 
   expect reader.lines == []
+}
+
+test "the page has all of the English leaflet's figures, and no others" (seed: u64) {
+  check_page(seed, :exact)
+}
+
+test "in cents, the worked amounts are rounded, and all the other figures are the same" (
+  seed: u64,
+) {
+  check_page(seed, :cents)
 }

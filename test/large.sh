@@ -13,6 +13,8 @@ test "$(grep -c '^Worked examples' out)" = 1000
 grep -qF '250 001   and up  income × 0.2 - 12 550' out
 "$PROGRAM" --public brackets.rules > out
 test "$(grep -c '^<table class="example">' out)" = 1000
+"$PROGRAM" --public --cents brackets.rules > out
+test "$(grep -c '^<table class="example">' out)" = 1000
 
 # 5 000 households, each with one point where earning more leaves less.
 {
@@ -36,6 +38,9 @@ test "$(grep -c '^<tr><th>Ligne ' out)" = 20000
 echo 'household "A" tax = max(0, income / 3 - 1 000 000 000 000 000 000 000 000 000 000 000 000 000)' |
   "$PROGRAM" - > out
 grep -qF '3 000 000 000 000 000 000 000 000 000 000 000 000 001  ' out
+echo 'household "A" tax = if income = 0 then 0 else income / 3 + 999 999 999 999 999 999 999 999.662' |
+  "$PROGRAM" --public --cents - | sed "s/$(printf '\302\240')/ /g" > out
+grep -qF '≈ 1 000 000 000 000 000 000 000 000 €' out
 
 # One rule with a chain of $1 conditions, and another of $1 additions.
 long_rule() {
