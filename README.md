@@ -7,6 +7,7 @@ leaves less, and worked examples on both sides of every boundary. All arithmetic
     stet build
     tmp/main examples/income-tax.rules > leaflet.txt
     tmp/main --public examples/income-tax.rules > leaflet.html    # the public edition, in French
+    tmp/main --public --cents examples/income-tax.rules           # the same, with amounts to the cent
 
 Here is part of [the English leaflet](examples/income-tax.txt):
 
@@ -91,14 +92,30 @@ English leaflet. Errors stay in English with the same exit codes, and a refusal 
   none has one.
 - **Rounding** is "à l’euro" or "au centime", and then "inférieur", "supérieur", or "le plus proche"
   with a sentence on halves.
-- **Figures** have the English leaflet's digits, with a decimal comma, and money has `€`, as in
-  `1 242,34 €` or `100/3 €`. A no-break space (U+00A0) goes between thousands, and before `€`, `%`
-  and a colon.
+- **Figures** have the English leaflet's digits, unless `--cents` rounds them. They have a decimal
+  comma, and money has `€`, as in `1 242,34 €` or `100/3 €`. A no-break space (U+00A0) goes between
+  thousands, and before `€`, `%` and a colon.
 - **Refunds.** An example whose rounded tax is below zero ends "soit un remboursement de 13 €". Any
   other ends "soit un impôt de", even if its tax was below zero before rounding. Tables and notes
   keep their minus signs.
 - **Your words** (the title, names and labels) are printed as they were read, and are never
   translated or restyled, so write them in French. `&`, `<` and `>` become `&amp;`, `&lt;` and `&gt;`.
+
+### Amounts to the cent
+With `--cents`, before or after `--public`, the worked examples have their amounts of money to the
+nearest cent. So `581,9904625 €` reads `581,99 €`, and `100/3 €` reads `33,33 €`. Without `--public`,
+it's a wrong command line, with exit code 2.
+
+- Half a cent goes to the greater amount, whatever the `round` line says: 0.125 reads `0,13 €`, and
+  -0.125 reads `-0,12 €`. 999.996 reads `1 000 €`, and -0.004 reads `0 €`.
+- In a calculation, `=` becomes `≈` if the amount after it was changed. The tax that follows is still
+  rounded from the true amount: `17 140 € × 0,159775 - 2 677,49885 € ≈ 61,04 €, soit un impôt de 61 €`.
+- **Formulas keep all their digits,** in the tables and in the calculations, and so does a table's
+  fixed amount. Readers work out their tax from them, and rounded ones would give some the wrong tax.
+- The line on refunds keeps its `-12,505 €` when the tax is rounded to the cent, since it shows what
+  becomes of half a cent.
+- Rates, percentages, plain numbers and your words are untouched. So a row is rounded only if it's
+  `tax`, or is shown `in euros`. Incomes and the notes' amounts are whole cents already.
 
 ### Choosing the rows of the examples
 
@@ -146,6 +163,10 @@ These hold for any rules that have been read and accepted, and for whole incomes
 - **Worked examples.** There's one for the last income below each boundary, and one for the first
   above it. Each has the amount that every rule gives, and its band's formula, which comes to the
   rules' tax.
+- **Rounding for `--cents`** gives a whole number of cents that's at most half a cent from the true
+  amount, and a half goes up. An amount is found to have changed, which calls for `≈`, exactly when
+  it wasn't whole cents already. Without `--cents`, that step changes nothing. Which figures on the
+  page go through it is only tested.
 - **Labels.** If the search for a clash finds none, no two rows of the page's examples have the same
   label. Refusing a file that has a clash, and accepting one that hasn't, are only tested.
 
@@ -161,7 +182,8 @@ doesn't finish.
 - Writing the leaflet: the sentence on how to round, that each figure is in its place and unrounded,
   and the figures that are worked out as it's written, such as the size of a jump.
 - Writing the page: its wording, its rows, and that it has every band, jump, loss and boundary of the
-  English leaflet, with exactly the same values.
+  English leaflet, with exactly the same values. With `--cents`, that the worked examples' amounts are
+  rounded, that `≈` is in its place, and that the formulas and other figures stay the same.
 - That your words are printed unchanged, and never act as markup. The page is built with Stet's
   `Html` type, which escapes all that's put in it, and then only its apostrophes are put back.
 - That the line on refunds is printed once if one was found for any household, and otherwise not at
@@ -174,7 +196,8 @@ comparison, and all six roundings. They read the printed leaflets back as the pu
 (src/printed.tests), and compare every figure with a separate model (src/model.tests). That's done
 at the lowest incomes, around every boundary, inside every band, and at incomes up to 10^20. Each
 file has to give the same leaflet with comments, any line endings and any of the spaces above. With
-made-up `show` lines, its page is then read beside its leaflet, line by line (src/editions.tests).
+made-up `show` lines, its page is then read beside its leaflet, line by line, with and without
+`--cents` (src/editions.tests).
 
 ## What's checked as it runs
 Cancelling a fraction has to leave no remainder, and a rule can only use the rules above it. If a
