@@ -1,0 +1,55 @@
+# Reviews
+
+## 2027-01-09, at 68d9a68
+Two bugs, both with a switch made of `min` and `max`. No wrong tax, missed loss or panic was seen.
+
+### Bugs
+**1. A jump from an income of 0 to 1 goes unreported.** This is a fee for anyone who has an income:
+
+    household "A"
+    tax = 10% * income + 500 * min(1, income)
+
+- Right answer: "From an income of 0 to 1, the tax rises by 500, from 0 to 500." The tax goes 0, 500,
+  500, 500, and SPEC.md asks for a note on sudden jumps. The same tax, written
+  `10% * income + (if income = 0 then 0 else 500)`, gets that line.
+- What it did: it printed "Sudden jumps in the tax: none", and a band from 0 to 1 with
+  `income × 500.1`. The page has no "Sauts de l’impôt". The loss is reported. With `- 500`, a credit,
+  neither note mentions the step.
+- NOTES.md does call a steep band of two incomes a slope, but its example takes two steep steps.
+  This is a single step, and two leaflets for one tax contradict each other.
+
+**2. Swapping the two amounts in a `max` gets a valid rule refused.**
+
+    household "A"
+    tax = income * 10% * min(1, max(income - 20 000, 0))
+
+- Right answer: a table with 0 up to 20 000, and `income × 0.1` from 20 001. That's what
+  `max(0, income - 20 000)` gives, and the order in a `max` means nothing. The switch is 0 or 1 at
+  every whole income, so there's no curve, and the tests expect such a switch to be accepted.
+- What it did: exit code 1, with "at an income of 20 000, `tax` multiplies two amounts that both vary
+  with the income, so it has no table". `max(min(1, income - 20 000), 0)` is refused too. The other
+  six ways to order that switch are accepted.
+
+### For the owner to decide
+- **With `--cents`, an example can look wrongly rounded.** A fixed tax of 0.499 reads "le montant fixe
+  de 0,50 €, soit un impôt de 0 €", with no `≈`, though the page says that a half goes up. Rounding
+  down to the cent, 2/3 reads "le montant fixe de 0,67 €, soit un impôt de 0,66 €". NOTES.md allows it.
+- **`--cents` leaves long amounts in formulas,** such as `2 677,49885 €`, on 12 lines of the example's
+  page. That keeps the tax exact, and is NOTES.md's open question.
+- **A tax that drops 5 000, 2 500, 0 over two euros is in neither note,** and the same rise is only a
+  loss. NOTES.md allows it, but a reader is told "Sudden jumps in the tax: none".
+- **`gross - 20%` takes off 0.20 €,** and not a fifth of `gross`, with no warning. README.md counts
+  `20%` as a number, but a writer could well mean it as a calculator does.
+- **Two labels can look the same and not clash,** if they differ by a doubled space, which a browser
+  hides, or by how an accent is encoded.
+
+### What was tried
+- 2 000 made-up files with two households and all six roundings, against a separate model in exact
+  fractions. That checked the English leaflet's bands, losses, recoveries, jump amounts and refund
+  line, and the page's tables and examples, with and without `--cents`. All agreed.
+- By hand: ties in `min` and `max`, bands of one and two incomes, odd numbers and spaces, comments
+  that look like rates, markup and `#` in names, rules named `show`, `in` and `as`, an empty file,
+  UTF-16, the same file twice, a leaflet piped back in, wrong options, and a full or closed output.
+- Sizes: each side of the limits on nesting, chains and brackets, 2 million operations, 100 000 rules,
+  2 000 households and a number of 5 000 digits. A table of 4 000 brackets took 10 s, as README.md
+  says. The scale of 50 000 was only applied to a fixed amount.
