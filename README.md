@@ -138,37 +138,42 @@ it's a wrong command line, with exit code 2.
   be the names of facts, scales and rules.
 
 ## What's proved
-These hold for any rules that have been read and accepted, and for whole incomes of any size:
+These hold for any rules that have been read and accepted, and for whole incomes of any size. They're
+about what the program works out. Reading the rules and printing the results are only tested.
 - **The table.** Its tax is exactly the tax that the rules give, rounded once at the end. Every
   income from zero up is in exactly one band. Each band starts at an income where the formula of the
-  band before would be wrong, so neighbors never have the same rate and deduction. No band has just
-  one income that the next band's formula would be right for.
+  band before would be wrong, so neighbors never have the same rate and deduction. A band has just
+  one income only if the next band's formula would be wrong for it.
 - **Rounding** moves the tax by less than the euro or cent that it rounds to, in the direction that
   was asked for. To the nearest, it moves it by at most half, and a half goes up.
 - **Losses.** Every income at which one more euro leaves less is found, by itself or inside a
-  stretch. By the original rules, each single point and each end of a stretch really is such an
-  income. Inside a stretch, what's left never rises, and each extra euro is taxed before rounding at
-  the stretch's one rate, which is over 100%.
+  stretch. There's no false alarm: by the original rules, each single loss is real, and so are the
+  first and last of a stretch. Inside a stretch, what's left never rises, and each extra euro is
+  taxed at the same rate before rounding, which is over 100%.
 - **The income that makes up for a loss** is the first higher one that leaves at least as much as
   where the loss starts. If none is found, there's none.
-- **Sudden jumps.** One is found at exactly those incomes where one more euro makes the rounded tax
-  rise or drop by at least a whole euro or cent (whichever it rounds to) beyond the rates of both
-  incomes' bands. The rate of a band that has just one income counts for at most 100%, up or down.
-  The tax on each side is the rules' tax. In a table whose rates are all from 0% to 100%, that takes
-  in every drop, and every rise of more than one euro. In any table, it takes in every boundary where
-  the tax moves by more than a euro, and by at least two euros or cents more than it does over the
-  euro before and over the euro after. A steep rise or drop inside a band is never a jump.
+- **Sudden jumps between two bands.** One is found exactly where the rounded tax rises or drops by
+  more than either band's rate can explain, allowing for rounding. A band of just one income explains
+  one euro at most. The tax before and after the jump is the rules' tax.
+  - If all of a table's rates are from 0% to 100%, every drop is found, and every rise of more than a
+    euro.
+  - Whatever the rates, a rise or a drop of more than a euro between two bands is found if it beats
+    the steps just before and after it by at least two euros (two cents, if the tax is rounded to
+    the cent).
+  - A step inside a band is never found, however large, so a steep band can hide a real jump.
+    `tax = 500 * min(1, income)` goes from 0 to 500 in one euro, and its leaflet says that there's no
+    jump. Write such a step with `if`.
 - **Refunds.** One is found for a household exactly when the rules' tax, before rounding, is below
   zero at some whole income. If none is found, the rounded tax is never below zero either.
 - **Worked examples.** There's one for the last income below each boundary, and one for the first
   above it. Each has the amount that every rule gives, and its band's formula, which comes to the
   rules' tax.
 - **Rounding for `--cents`** gives a whole number of cents that's at most half a cent from the true
-  amount, and a half goes up. An amount is found to have changed, which calls for `≈`, exactly when
-  it wasn't whole cents already. Without `--cents`, that step changes nothing. Which figures on the
-  page go through it is only tested.
-- **Labels.** If the search for a clash finds none, no two rows of the page's examples have the same
-  label. Refusing a file that has a clash, and accepting one that hasn't, are only tested.
+  amount, and a half goes up. An amount counts as changed, which calls for `≈`, exactly when it
+  wasn't whole cents already. Without `--cents`, that step changes nothing. Which figures on the page
+  are rounded is only tested.
+- **Labels.** If the search for a clash finds none, no two rows of the page's examples have exactly
+  the same label. Refusing a file that has a clash, and accepting one that hasn't, are only tested.
 
 The proofs start from the rules as they were read, whose meaning is defined in src/rules.stet, with
 rounding in src/rounding.stet. They stop at the figures that src/section.stet gathers for a
