@@ -36,3 +36,14 @@ test "a step that rounding hides isn't a jump" {
 test "a pause between two steep bands isn't a jump" {
   expect jumps_in("if income <= 31 then 3.5 * income + 19.95 else 5 * income - 31.8").is_empty()
 }
+
+test "a band of two incomes explains one euro at most" {
+  expect jumps_in("min(1, income)").is_empty() and jumps_in("-min(1, income)").is_empty()
+  expect jumps_in("2 * min(1, income)") == ["0: 0 to 2"]
+  expect jumps_in("-2 * min(1, income)") == ["0: 0 to -2"]
+
+  // It's the rounded tax that has to move by more than a euro.
+  expect jumps_in("1.01 * min(1, income)").is_empty()
+  expect jumps_in("1.01 * min(1, income)", Rounding { coin: :cent }) == ["0: 0 to 101"]
+  expect jumps_in("min(1, income)", Rounding { coin: :cent }).is_empty()
+}

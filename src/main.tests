@@ -96,6 +96,18 @@ test "what's shown doesn't change the English leaflet" with scenarios {
   })
 }
 
+test "a step in a band of two incomes is listed as a jump, in both editions" with scenarios {
+  with_tool(() => {
+    for name in ["two-jumps", "jump-from-zero", "short-slopes"] {
+      expect run_command("-", input: case_file("{name}.rules"))
+        == CommandResult { stdout: case_file("{name}.txt") }
+    }
+
+    expect run_command("--public -", input: case_file("drop-from-zero.rules"))
+      == CommandResult { stdout: case_file("drop-from-zero.html") }
+  })
+}
+
 test "the public page is as its owner specified it" with scenarios {
   with_tool(() => {
     for name in ["shown-rows", "refunds-and-fractions", "percentages-and-losses", "writers-words"] {

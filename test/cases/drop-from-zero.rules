@@ -1,0 +1,2 @@
+household "A"
+tax = 10% * income - 500 * min(1, income)

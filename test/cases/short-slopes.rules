@@ -1,0 +1,4 @@
+household "Two steps": due = 6 000, steps = 2
+household "Three steps": due = 6 000, steps = 3
+household "Gentle": due = 2, steps = 2
+tax = max(0, min(due, due - due / steps * (income - 99)))
