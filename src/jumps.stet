@@ -165,25 +165,27 @@ pub proof fn no_cliff_is_hidden(table: TaxTable, income: Integer) {
   }
 }
 
-// Nor can any rate hide a cliff. A boundary is noted if the tax stands out there, judging by
+// Nor can any rate or band hide a cliff. An income is noted if the tax stands out there, judging by
 // nothing but what's owed at the incomes around it.
-pub proof fn no_rate_hides_a_cliff(table: TaxTable, at: Size) {
-  require 1 <= at < table.bands.size
+pub proof fn no_rate_hides_a_cliff(table: TaxTable, income: Integer) {
+  require not income.negative
 
-  spec x = table.bands[at].span.first.value() - 1
+  spec x = income.value()
   claim if stands_out(table, x, 1) or stands_out(table, x, -1) {
     any jump in find_jumps(table) { jump.income.value() == x }
   }
 
-  band_is_found(table, at - 1, x - 1)
-  band_is_found(table, at - 1, x)
-  band_is_found(table, at, x + 1)
-  band_is_found(table, at, x + 2)
+  income_has_a_band(table, x)
+  income_has_a_band(table, x + 1)
+  (lower, upper) = (table.position_of(x), table.position_of(x + 1))
+  band_is_found(table, lower, x - 1)
+  band_is_found(table, lower, x + 1)
+  band_is_found(table, upper, x)
+  band_is_found(table, upper, x + 2)
   change = table.tax_at(x + 1) - table.tax_at(x)
-  steeper_than_a_step(change, table.bands[at - 1].formula, table.rounding, x - 1)
-  steeper_than_a_step(change, table.bands[at].formula, table.rounding, x + 1)
+  steeper_than_a_step(change, table.bands[lower].formula, table.rounding, x - 1)
+  steeper_than_a_step(change, table.bands[upper].formula, table.rounding, x + 1)
   prove if stands_out(table, x, 1) or stands_out(table, x, -1) { is_jump(table, x) }
-  prove table.bands[at].span.first.sub_int(1).value() == x
 }
 
 // True if one more euro moves the tax in this direction by more than a euro, and by at least two
@@ -202,4 +204,27 @@ proof fn steeper_than_a_step(change: Int, tax: Formula, rounding: Rounding, inco
   }
 
   step_is_near_rate(rounding, tax, income)
+}
+
+// If one more euro moves the tax by more than a euro, that's noted, unless one of the two incomes
+// is on a slope that explains it.
+pub proof fn only_a_slope_goes_unnoted(table: TaxTable, income: Integer) {
+  require not income.negative
+
+  spec x = income.value()
+  spec change = table.tax_at(x + 1) - table.tax_at(x)
+  claim if change.abs() > table.rounding.coin.per_euro {
+    slope_explains(table, x, change)
+      or slope_explains(table, x + 1, change)
+      or any jump in find_jumps(table) { jump.income.value() == x }
+  }
+}
+
+// True if this income's band has three incomes or more, and its rate goes the same way as the
+// change, and falls short of it by less than a coin, if at all.
+spec fn slope_explains(table: TaxTable, income: Int, change: Int) -> Bool {
+  band = table.bands[table.position_of(income)]
+  rate = band.formula.rate().value().times(whole(table.rounding.coin.per_euro))
+  band.span.has(band.span.first.value() + 2)
+    and if change > 0 { whole(change - 1).is_below(rate) } else { rate.is_below(whole(change + 1)) }
 }

@@ -82,9 +82,10 @@ data Row { first: i128, last: i128?, formula: Text }
 
 fn Row.rate(self) -> Exact { work_out(@formula, 1).minus(work_out(@formula, 0)) }
 
-// The rate that a jump has to go beyond. For a row of one income, it's from -100% to 100%.
+// The rate that a jump has to go beyond. For a row of one or two incomes, it's from -100% to 100%.
 fn Row.usual_rate(self) -> Exact {
-  if @last == @first { least(exact(1), greatest(exact(-1), @rate())) } else { @rate() }
+  is_short = @last == @first or @last == @first + 1
+  if is_short { least(exact(1), greatest(exact(-1), @rate())) } else { @rate() }
 }
 
 fn rows_in(printed: Str) -> List<Row> {

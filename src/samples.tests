@@ -77,7 +77,8 @@ fn Maker.add_brackets(edit self) -> List<(Exact, Exact)> {
 }
 
 fn Maker.add_rule(edit self, name: Str) -> Term {
-  term = @term(3)
+  var term = @term(3)
+  if @rng.below(2) == 0 { term = :plus(term, @steps()) }
   @text.add("{name} = {written(term)}\n")
   @names.push(name)
   term
@@ -114,6 +115,27 @@ fn Maker.term(edit self, depth: Int) -> Term {
 fn Maker.switch(edit self) -> Term {
   excess = Term.minus(:name("income"), whole(@rng.below(80) * @unit))
   :smallest([whole(1), :largest([whole(0), excess])])
+}
+
+// This rises or drops in one, two or three equal steps, of a euro of income each. That makes a
+// steep band of a few incomes.
+fn Maker.steps(edit self) -> Term {
+  :times(halves(1 + @rng.below(8) * @unit), @ramp(1 + @rng.below(3)))
+}
+
+// This goes between 0 and `height`, up or down, by 1 for each euro. Its parts are in any order.
+fn Maker.ramp(edit self, height: Int) -> Term {
+  (income, limit) = (Term.name("income"), whole(@rng.below(80) * @unit))
+  excess: Term = if @rng.below(2) == 0 { :minus(income, limit) } else { :minus(limit, income) }
+  if @rng.below(2) == 0 {
+    :smallest(@in_any_order(whole(height), :largest(@in_any_order(whole(0), excess))))
+  } else {
+    :largest(@in_any_order(whole(0), :smallest(@in_any_order(whole(height), excess))))
+  }
+}
+
+fn Maker.in_any_order(edit self, a: Term, b: Term) -> List<Term> {
+  if @rng.below(2) == 0 { [a, b] } else { [b, a] }
 }
 
 fn Maker.two_or_three(edit self, a: Term, b: Term) -> List<Term> {
