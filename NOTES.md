@@ -24,6 +24,8 @@
 11. Nothing that I write in a title, a name or a label ever acts as markup.
 12. An amount on the page is never more than half a cent from the true one.
 13. Without `--cents`, no amount is rounded for show, on the page or in the English leaflet.
+14. If one more euro moves my tax by more than a euro, it's listed as a jump, unless one of those two
+    incomes is in a band of three or more whose rate explains it.
 
 ## Other rules that a user would notice
 - The leaflet is in English, and its numbers are written `11 294.50`. The public page is in French,
@@ -49,10 +51,8 @@
 - To the nearest, a half goes toward more tax, even for a refund. So 0.50 owed becomes 1, and 0.50
   refunded becomes 0.
 - Jumps and losses are judged on the rounded tax, since that's what is paid.
-- A sudden jump is a rise or a drop in tax at a boundary that's steeper than one euro could cause in
-  either of its two bands. A band of one income can cause a rise or a drop of one euro at most.
-- A steep band of two incomes or more is a slope, and not a jump. A tax that goes 0, 2 500, 5 000 is
-  reported only as a loss, and the same drop is only seen in the table.
+- A band's rate explains a rise or a drop that goes the same way, and is no steeper than one euro at
+  that rate could be once it's rounded. So a smaller step beside a steep slope isn't a jump.
 - Earning one more euro and being left with the same isn't a loss.
 - Losses inside a band whose rate is over 100% are reported as one stretch, from the first to the
   last. Rounding can leave some euros in it level. A loss across a boundary has its own line.

@@ -26,6 +26,12 @@ Here is part of [the English leaflet](examples/income-tax.txt):
       From an income of 17 139 to 17 140, what's left falls from 17 139 to 17 079.
         It takes an income of 17 211 to make up for that.
 
+A sudden jump is a rise or a drop in the rounded tax, from one income to the next, that's steeper
+than the band of either income explains. A band of one or two incomes explains one euro at most, so
+a band of two that takes the tax from 6 000 to 3 000 to 0 gives two jumps. **A band of three incomes
+or more is a slope, however steep.** One that takes the tax from 6 000 to 4 000, 2 000 and 0 gives no
+jump, and is only seen in the table. The same rise is reported as a loss.
+
 If any household's tax is below zero before rounding at any whole income, even if it rounds to 0, one
 more line follows the line on how to round. Its figures depend only on the rounding:
 
@@ -152,17 +158,16 @@ about what the program works out. Reading the rules and printing the results are
   taxed at the same rate before rounding, which is over 100%.
 - **The income that makes up for a loss** is the first higher one that leaves at least as much as
   where the loss starts. If none is found, there's none.
-- **Sudden jumps between two bands.** One is found exactly where the rounded tax rises or drops by
-  more than either band's rate can explain, allowing for rounding. A band of just one income explains
-  one euro at most. The tax before and after the jump is the rules' tax.
+- **Sudden jumps.** One is found exactly where one more euro makes the rounded tax rise or drop by
+  more than the band of either income can explain, allowing for rounding. A band of one or two
+  incomes explains one euro at most. The tax before and after the jump is the rules' tax.
+  - Every rise or drop of more than a euro is found, unless one of its two incomes is in a band of
+    three or more whose rate explains it.
   - If all of a table's rates are from 0% to 100%, every drop is found, and every rise of more than a
     euro.
-  - Whatever the rates, a rise or a drop of more than a euro between two bands is found if it beats
-    the steps just before and after it by at least two euros (two cents, if the tax is rounded to
-    the cent).
-  - A step inside a band is never found, however large, so a steep band can hide a real jump.
-    `tax = 500 * min(1, income)` goes from 0 to 500 in one euro, and its leaflet says that there's no
-    jump. Write such a step with `if`.
+  - Whatever the rates and the bands, a rise or a drop of more than a euro is found if it beats the
+    steps just before and after it by at least two euros (two cents, if the tax is rounded to the
+    cent).
 - **Refunds.** One is found for a household exactly when the rules' tax, before rounding, is below
   zero at some whole income. If none is found, the rounded tax is never below zero either.
 - **Worked examples.** There's one for the last income below each boundary, and one for the first
@@ -193,7 +198,8 @@ doesn't finish.
   `Html` type, which escapes all that's put in it, and then only its apostrophes are put back.
 - That the line on refunds is printed once if one was found for any household, and otherwise not at
   all, and the figures in it.
-- That no jump or loss is listed twice, and that a loss across a boundary has its own line.
+- That jumps are listed in order of income, that no jump or loss is listed twice, and that a loss
+  across a boundary has its own line.
 - That valid rules are accepted, that a refusal prints no leaflet, and that the program finishes.
 
 The tests make up rules files (src/samples.tests) with up to three households, every operator and

@@ -11,6 +11,12 @@ pub fn is_positive(number: Integer) -> Bool {
   not number.negative and not number.is_zero()
 }
 
+pub proof fn sign_follows_value(number: Integer) {
+  claim number.negative == (number.value() < 0)
+
+  prove number.magnitude.is_zero() == (number.value() == 0)
+}
+
 pub spec fn Fraction.value(self) -> Ratio {
   Ratio { top: @numerator.value(), bottom: @denominator.value() }
 }

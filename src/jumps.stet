@@ -2,6 +2,7 @@
 import big { Integer }
 import ./bands { Band }
 import ./formula { Formula }
+import ./fraction { sign_follows_value }
 import ./ratio { Ratio, whole }
 import ./rounding { Rounding, step_is_near_rate }
 import ./rules { Rule, exact_tax }
@@ -19,11 +20,11 @@ pub spec fn is_jump(table: TaxTable, income: Int) -> Bool {
     and is_beyond(change, table.bands[table.position_of(income + 1)], table.rounding)
 }
 
-// No extra euro is earned inside a band of one income, so its rate could be anything. It accounts
-// for a rise or a drop of one euro at most.
+// Any one or two amounts lie on a straight line, so a band of one or two incomes isn't a slope,
+// whatever its rate. It accounts for a rise or a drop of one euro at most.
 spec fn is_beyond(change: Int, band: Band, rounding: Rounding) -> Bool {
   is_steeper(change, band.formula, rounding)
-    or not band.span.has(band.span.first.value() + 1) and change.abs() > rounding.coin.per_euro
+    or not band.span.has(band.span.first.value() + 2) and change.abs() > rounding.coin.per_euro
 }
 
 // True if a rise or a drop of this many coins goes a whole coin or more beyond the formula's rate.
@@ -38,8 +39,8 @@ spec fn Jump.is_in(self, table: TaxTable) -> Bool {
   is_jump(table, x) and @before.value() == table.tax_at(x) and @after.value() == table.tax_at(x + 1)
 }
 
-// Only the boundaries are tried, since inside a band one more euro changes the tax by the band's
-// rate, rounded either down or up.
+// Only a band's last income is tried, and its first if it has two. Inside a longer band, one more
+// euro changes the tax by the band's rate, rounded either down or up.
 pub fn find_jumps(table: TaxTable) -> List<Jump> {
   claim every jump in result { jump.is_in(table) }
   claim every income: Integer {
@@ -47,47 +48,58 @@ pub fn find_jumps(table: TaxTable) -> List<Jump> {
       any jump in result { jump.income.value() == income.value() }
     }
   } by {
-    jumps_are_at_boundaries(table, income.value())
+    jumps_are_at_band_ends(table, income.value())
   }
 
   var jumps = List<Jump>()
-  for at in 1..table.bands.size {
-    invariant every done in 1..at {
-      x = table.bands[done].span.first.value() - 1
-      if is_jump(table, x) {
-        any jump in jumps { jump.income.value() == x }
+  for at, band in table.bands {
+    invariant every done in table.bands[..at] {
+      if done.span.last is some(last) {
+        is_noted(table, jumps, last.value())
+          and if done.span.first.value() + 1 == last.value() {
+            is_noted(table, jumps, done.span.first.value())
+          }
       }
     }
 
-    if jump_into(table, at) is some(jump) { jumps.push(jump) }
+    last = band.span.last else continue
+    proof band_is_found(table, at, band.span.first.value())
+    proof sign_follows_value(band.span.first)
+    proof sign_follows_value(last)
+    has_two_incomes = band.span.first.add_int(1).compare(last) == 0
+    if has_two_incomes and jump_from(table, band.span.first) is some(jump) { jumps.push(jump) }
+    if jump_from(table, last) is some(jump) { jumps.push(jump) }
   }
 
   jumps
 }
 
-fn jump_into(table: TaxTable, at: Size) -> Jump? {
-  require 1 <= at < table.bands.size
+// True if the list has this income's jump, should there be one.
+spec fn is_noted(table: TaxTable, jumps: [Jump], income: Int) -> Bool {
+  not is_jump(table, income) or any jump in jumps { jump.income.value() == income }
+}
 
-  spec x = table.bands[at].span.first.value() - 1
-  claim (result is not none) == is_jump(table, x)
-  claim if result is some(jump) { jump.income.value() == x and jump.is_in(table) }
+fn jump_from(table: TaxTable, income: Integer) -> Jump? {
+  proved require not income.negative
+  claim (result is not none) == is_jump(table, income.value())
+  claim if result is some(jump) { jump.income == income and jump.is_in(table) }
 
-  proof band_is_found(table, at - 1, x)
-  proof band_is_found(table, at, x + 1)
-  next = table.bands[at].span.first
-  income = next.sub_int(1)
+  next = income.add_int(1)
   (before, after) = (table.tax(income), table.tax(next))
   change = after.sub(before)
-  sides = table.bands[at - 1..at + 1]
-  is_over_a_euro = change.abs().compare(Integer.from_int(table.rounding.coin.per_euro)) > 0
-  if sides.all(
-    band => outruns(change, band.formula, table.rounding)
-      or band.span.is_one_income() and is_over_a_euro
-  ) {
+  if outruns_band(change, table.band_for(income), table.rounding)
+      and outruns_band(change, table.band_for(next), table.rounding) {
     Jump { income, before, after }
   } else {
     none
   }
+}
+
+fn outruns_band(change: Integer, band: Band, rounding: Rounding) -> Bool {
+  claim result == is_beyond(change.value(), band, rounding)
+
+  is_over_a_euro = change.abs().compare(Integer.from_int(rounding.coin.per_euro)) > 0
+  outruns(change, band.formula, rounding) or band.span.has_at_most(2) and is_over_a_euro
 }
 
 // True if the formula's rate can't account for this change, whichever way it's rounded.
@@ -106,10 +118,11 @@ fn outruns(change: Integer, tax: Formula, rounding: Rounding) -> Bool {
     or change.sign() < 0 and change.compare(lowest) < 0
 }
 
-proof fn jumps_are_at_boundaries(table: TaxTable, income: Int) {
+proof fn jumps_are_at_band_ends(table: TaxTable, income: Int) {
   claim if is_jump(table, income) {
-    at = table.position_of(income) + 1
-    at < table.bands.size and table.bands[at].span.first.value() == income + 1
+    span = table.bands[table.position_of(income)].span
+    span.last is some(last)
+      and (last.value() == income or span.first.value() == income and last.value() == income + 1)
   }
 
   if income >= 0 {

@@ -27,6 +27,12 @@ pub fn Span.is_one_income(self) -> Bool {
   @last is some(last) and last.compare(@first) == 0
 }
 
+pub fn Span.has_at_most(self, incomes: Size) -> Bool {
+  claim result == not @has(@first.value() + incomes)
+
+  @last is some(last) and last.compare(@first.add_int(incomes)) < 0
+}
+
 pub fn Span.end_by(edit self, take last: Integer) {
   claim @first == old @first
   claim if @last is some(end) {
