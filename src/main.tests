@@ -45,7 +45,7 @@ test "a point between thousands is refused, with both ways out" with scenarios {
 test "a fraction of a percent is refused, with both ways out" with scenarios {
   with_tool(() => {
     expect run_command("-", input: "household \"A\"\ntax = income * 100/3 %\n") == refusal(
-      "line 2, column 16: this can be read in two ways, so in a rule, write `100% / 3` for a fraction of a percent, or `100 / 3%` to divide by a percentage"
+      "line 2, column 16: this can be read in two ways, so in a rule, write `(100% / 3)` for a fraction of a percent, or `100 / 3%` to divide by a percentage"
     )
     expect run_command("-", input: case_file("other-divisions.rules"))
       == CommandResult { stdout: case_file("other-divisions.txt") }

@@ -1,5 +1,7 @@
 import big { Integer }
 import random
+import ./fraction { Fraction }
+import ./french
 import ./leaflet
 import ./samples { make_sample }
 import ./tax_table { TaxTable }
@@ -146,6 +148,72 @@ test "each way out of that refusal gives the number that was meant" (lead: Lead,
     expect leaflet.write(parse("household \"A\" tax = {written}"))
       == outcome_of("household \"A\" tax = {meant}")
   }
+}
+
+type Top = Int where -100_000 <= it <= 100_000
+type Bottom = Int where 1 <= it <= 3_000
+
+test "a figure that's copied from either edition keeps its value, or is refused" (
+  top: Top,
+  bottom: Bottom,
+) {
+  value = Fraction { numerator: Integer.from_int(top), denominator: Integer.from_int(bottom) }
+  meant = outcome_of("household \"A\" tax = income * ({top} / {bottom})")
+  english = [value.text(), value.money(), "{value.in_percent().text()}%"]
+  for figure in english[..] + [french.number(value), french.percentage(value)] {
+    outcome = outcome_of("household \"A\" tax = income * {figure}")
+    expect outcome == meant or outcome.starts_with("line 1: ")
+  }
+}
+
+// Each is written in a different way.
+const numbers: List<Text> = ["1", "100", "10 000", "2.5", "0.125", "1 234.567"]
+
+test "a fraction of a percent is refused, wherever it is" {
+  (top, bottom) = (each(numbers), each(numbers))
+  for place in places {
+    for sign in ["%", " %", "\u{a0}%"] {
+      refusal = outcome_of(place.replace("?", "{top}/{bottom}{sign}"))
+      expect refusal.starts_with("line 2: ")
+      expect refusal.contains("`({top}% / {bottom})`") and refusal.contains("`{top} / {bottom}%`")
+    }
+  }
+}
+
+test "each way out of that refusal gives the amount that was meant" {
+  (top, bottom) = (each(numbers), each(numbers))
+  for rule in ["income * ?", "905 / ?", "905/ -?", "905 / # a rate\n?", "1 - ? * income"] {
+    file = "household \"A\" tax = {rule}"
+    advice = outcome_of(file.replace("?", "{top}/{bottom} %")).split('`').list()
+    expect advice.size == 5
+    for (written, meant) in [
+      (advice[1], "({top} / {bottom} / 100)"),
+      (advice[3], "{top} / ({bottom} / 100)"),
+    ] {
+      expect leaflet.write(parse(file.replace("?", written)))
+        == outcome_of(file.replace("?", meant))
+    }
+  }
+}
+
+fn amount_of(rule: Str) -> Text {
+  tax_in("round down to the cent household \"A\": part2 = 2 tax = {rule}", 0, 6)
+}
+
+// These are all just divisions.
+test amount_of {
+  "905 / 45.25%" => "2 000"
+  "100 /4%"      => "2 500"
+  "100/ 4%"      => "2 500"
+  "100%/3"       => "0.33"
+  "10%/4%"       => "2.50"
+  "10 %/4 %"     => "2.50"
+  "income/3%"    => "200"
+  "part2/4%"     => "50"
+  "(100)/4%"     => "2 500"
+  "100/(4%)"     => "2 500"
+  "1/4"          => "0.25"
+  "1/4*100%"     => "0.25"
 }
 
 // The text follows a line that has a household.
