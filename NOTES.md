@@ -26,6 +26,7 @@
 13. Without `--cents`, no amount is rounded for show, on the page or in the English leaflet.
 14. If one more euro moves my tax by more than a euro, it's listed as a jump, unless one of those two
     incomes is in a band of three or more whose rate explains it.
+15. A percentage that I copy from the leaflet into a rule keeps its value, or is refused.
 
 ## Other rules that a user would notice
 - The leaflet is in English, and its numbers are written `11 294.50`. The public page is in French,

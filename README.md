@@ -82,6 +82,11 @@ and 12 seconds for 4 000.
   not 0, then a point, then exactly three digits, with no `%` after it. So `28.797` and `1.000.000`
   are refused. Write `28 797` for thousands, or `28.7970` for a decimal. `0.125`, `5.125%`,
   `1234.567` and `1 234.567` are decimals.
+- **A fraction can't have `%` after it.** The leaflet prints a rate of one third as `100/3%`, but in a
+  rule that could also be 100 divided by 3%. So a number with no `%`, then `/` with no space on either
+  side, then a percentage, is refused. Write `100% / 3` for the third, in parentheses if you divide
+  by it, or `100 / 3%` for the division. `905 / 45.25%`, `100%/3`, `10%/3%`, `income/3%` and `1/4` are
+  all divisions. Only a rule can divide: a fact or a bracket takes just a number.
 
 A rule that multiplies two amounts that both vary with the income, or divides by such an amount,
 makes a curve. It's refused, with its line, the household and the income.
@@ -187,8 +192,8 @@ They rely on the claims of Stet's `big` library, and say nothing of a run that's
 doesn't finish.
 
 ## What's only tested
-- Reading the rules file, refusing points between thousands and wrong `show` lines, and giving each
-  household its own facts.
+- Reading the rules file, refusing points between thousands, fractions of a percent and wrong `show`
+  lines, and giving each household its own facts.
 - Writing the leaflet: the sentence on how to round, that each figure is in its place and unrounded,
   and the figures that are worked out as it's written, such as the size of a jump.
 - Writing the page: its wording, its rows, and that it has every band, jump, loss and boundary of the

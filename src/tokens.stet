@@ -28,6 +28,15 @@ pub fn is_at_number(edit input: Scanner) -> Bool {
 // Reads a number such as `11 294`, `2.5` or `45.25%`.
 pub fn read_number(edit input: Scanner) -> Fraction {
   if not is_at_number(edit input) { fail input.error("expected a number") }
+  start = input.offset()
+  number = read_decimal(edit input)
+  refuse_fraction_of_percent(input, start)
+  if not input.eat_token("%") { return number }
+  Fraction { ..number, denominator: number.denominator.mul_int(100) }
+}
+
+// Reads a number up to its last digit.
+fn read_decimal(edit input: Scanner) -> Fraction {
   refuse_points_between_thousands(input)
   var written = copy input.eat_while(digits), places: Size = 0
   if written.size <= 3 {
@@ -50,7 +59,6 @@ pub fn read_number(edit input: Scanner) -> Fraction {
     )
   }
 
-  if input.eat_token("%") { places += 2 }
   Fraction {
     numerator: Integer.parse_decimal(written, system.no_limit) else panic("they're all digits"),
     denominator: Integer.from_int(10).pow(places),
@@ -72,6 +80,23 @@ fn refuse_points_between_thousands(input: Scanner) {
   fail input.error(
     "a point can't go between thousands, so write `{lead} {groups.join(" ")}`, "
       + "or `{lead}.{groups[0]}0` if it's a decimal"
+  )
+}
+
+// The leaflet writes a rate of one third as `100/3%`, but in a rule that would divide 100 by 3%.
+// The number before the slash has just been read, from `start`.
+fn refuse_fraction_of_percent(input: Scanner, start: Size) {
+  if not (input.rest.bytes is ['/', next, ..] and next.is_digit()) { return }
+
+  var ahead = copy input
+  _ = ahead.eat("/")
+  _ = read_decimal(edit ahead)
+  (top, bottom) = (input.text_since(start), copy ahead.text_since(input.offset() + 1))
+  if not ahead.eat_token("%") { return }
+  fail input.error_at(
+    start,
+    "this can be read in two ways, so in a rule, write `({top}% / {bottom})` for a fraction of a "
+      + "percent, or `{top} / {bottom}%` to divide by a percentage",
   )
 }
 
