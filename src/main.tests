@@ -129,7 +129,7 @@ test "the public page is as its owner specified it" with scenarios {
 
 test "the page in cents is as its owner specified it" with scenarios {
   with_tool(() => {
-    for name in ["rebate", "thirds", "halves", "refund", "notes"] {
+    for name in ["rebate", "thirds", "halves", "refund", "notes", "fixed"] {
       for command in ["--public --cents -", "--cents --public -"] {
         expect run_command(command, input: case_file("cents-{name}.rules"))
           == CommandResult { stdout: case_file("cents-{name}.html") }
