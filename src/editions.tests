@@ -122,8 +122,7 @@ fn calculation(line: Str, income: Str, precision: Precision) -> Text {
     shown = worked_amount(amount, precision)
     "{formula(product)} {if shown == euros(amount) { "=" } else { "≈" }} {shown}"
   } else {
-    amount = working.trim_prefix("{income} has the fixed amount ")
-    "le montant fixe de {worked_amount(amount, precision)}"
+    "le montant fixe de {formula(working.trim_prefix("{income} has the fixed amount "))}"
   }
 
   kind = if tax.starts_with("-") { "remboursement" } else { "impôt" }

@@ -1,4 +1,5 @@
 import html
+import ./printed { between }
 import ./rulebook { parse }
 
 // Returns the page, with a `~` for each no-break space.
@@ -167,8 +168,42 @@ test "in cents, a formula keeps all its digits, in the table and in a calculatio
 test "in cents, a fixed amount is exact in the table, and no tax is rounded twice" {
   page = page_in_cents("to the nearest euro", "if income <= 5 then 0.499 else income + 0.499")
   expect page.contains("<td>0,499~€</td>") and page.contains("<td>revenu × 1 + 0,499~€</td>")
-  expect page.contains(" le montant fixe de 0,50~€, soit un impôt de 0~€.")
+  expect page.contains(" le montant fixe de 0,499~€, soit un impôt de 0~€.")
   expect page.contains(" 6~€ × 1 + 0,499~€ ≈ 6,50~€, soit un impôt de 6~€.")
+
+  thirds = page_in_cents("down to the cent", "if income <= 5 then 2/3 else 0")
+  expect thirds.contains(" le montant fixe de 2/3~€, soit un impôt de 0,66~€.")
+  expect thirds.contains("<th>Impôt avant arrondi</th><td>0,67~€</td>")
+}
+
+type Top = Int where -1_000_000 <= it <= 1_000_000
+type Bottom = Int where 1 <= it <= 3_000
+
+// Both bands have a fixed amount, or both have a rate, or there's one of each.
+test "an example quotes its band's cell in the table, word for word" (
+  amounts: [(Top, Bottom); 2],
+  has_rate: [Bool; 2],
+  precision: Precision,
+) {
+  taxes = List.filled_by(2, at => {
+    "{amounts[at].0} / {amounts[at].1}{if has_rate[at] { " + income / 7" } else { "" }}"
+  })
+
+  // The two bands are too far apart to meet at the boundary.
+  rules = "household \"A\" tax = if income <= 5 then {taxes[0]} else 3 000 000 + {taxes[1]}"
+  lines = write(parse(rules), precision).replace("\u{a0}", "~").lines().map(line => copy line)
+  rows = lines.filter(line => line.starts_with("<tr><td>"))
+  examples = lines.filter(line => line.starts_with("<li>Pour "))
+  expect rows.size == 2 and examples.size == 2
+  for at, income in ["5~€", "6~€"] {
+    cell = rows[at].split_text("<td>").list()[3].trim_suffix("</td></tr>")
+    said = between(examples[at], "le barème donne ", ", soit ")
+    if has_rate[at] {
+      expect said.replace("≈", "=").cut_text(" = ").0 == cell.replace("revenu", income)
+    } else {
+      expect said == "le montant fixe de {cell}"
+    }
+  }
 }
 
 test "in cents, the line on refunds still rounds a half cent" {
