@@ -27,14 +27,13 @@
 14. If one more euro moves my tax by more than a euro, it's listed as a jump, unless one of those two
     incomes is in a band of three or more whose rate explains it.
 15. A percentage that I copy from the leaflet into a rule keeps its value, or is refused.
+16. What an example says that the table gives is exactly what the table gives.
 
 ## Other rules that a user would notice
 - The leaflet is in English, and its numbers are written `11 294.50`. The public page is in French,
   and has `11 294,50 €`. Errors are always in English.
-- With `--cents`, the tax that ends an example is still rounded from the true amount. So 0.499 reads
-  "≈ 0,50 €, soit un impôt de 0 €".
-- With `--cents`, the amount after "le montant fixe de" is an example's result, so it's written to
-  the cent, though the table has it exactly. That sentence has no `=`, so it gets no `≈`.
+- With `--cents`, the tax that ends an example is still rounded from the true amount. So a formula
+  that comes to 0.499 reads "≈ 0,50 €, soit un impôt de 0 €".
 - On the page, only `&`, `<` and `>` are escaped. An apostrophe in my words stays as I typed it.
 - Two labels clash only if they're the same text once read, as two households' names do. So
   "Revenu" and "revenu" don't clash.

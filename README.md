@@ -122,7 +122,8 @@ it's a wrong command line, with exit code 2.
 - In a calculation, `=` becomes `≈` if the amount after it was changed. The tax that follows is still
   rounded from the true amount: `17 140 € × 0,159775 - 2 677,49885 € ≈ 61,04 €, soit un impôt de 61 €`.
 - **Formulas keep all their digits,** in the tables and in the calculations, and so does a table's
-  fixed amount. Readers work out their tax from them, and rounded ones would give some the wrong tax.
+  fixed amount: `le montant fixe de 100,496 €, soit un impôt de 100 €`. Readers work out their tax from
+  them, and rounded ones would give some the wrong tax.
 - The line on refunds keeps its `-12,505 €` when the tax is rounded to the cent, since it shows what
   becomes of half a cent.
 - Rates, percentages, plain numbers and your words are untouched. So a row is rounded only if it's
@@ -198,7 +199,8 @@ doesn't finish.
   and the figures that are worked out as it's written, such as the size of a jump.
 - Writing the page: its wording, its rows, and that it has every band, jump, loss and boundary of the
   English leaflet, with exactly the same values. With `--cents`, that the worked examples' amounts are
-  rounded, that `≈` is in its place, and that the formulas and other figures stay the same.
+  rounded, that `≈` is in its place, and that the formulas and other figures stay the same. That an
+  example quotes its band's formula or fixed amount exactly.
 - That your words are printed unchanged, and never act as markup. The page is built with Stet's
   `Html` type, which escapes all that's put in it, and then only its apostrophes are put back.
 - That the line on refunds is printed once if one was found for any household, and otherwise not at

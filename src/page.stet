@@ -186,12 +186,12 @@ fn figure(amount: Fraction, unit: Unit, precision: Precision) -> Text {
 fn calculation(example: Example, rounding: Rounding, precision: Precision) -> Text {
   income = euros(example.income)
   exact = example.formula.at(example.income)
-  shown = french.money(precision.shown(exact))
+  formula = formula_text(example.formula, income)
   working = if example.formula.is_fixed() {
-    "le montant fixe de {shown}"
+    "le montant fixe de {formula}"
   } else {
     sign = if precision.changes(exact) { "≈" } else { "=" }
-    "{formula_text(example.formula, income)} {sign} {shown}"
+    "{formula} {sign} {french.money(precision.shown(exact))}"
   }
 
   coins = rounding.coins(exact)
