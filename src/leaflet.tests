@@ -157,6 +157,20 @@ test "a switch made of min and max isn't mistaken for a curve" {
     """)
 }
 
+fn bands_with(switch: Str) -> List<Text> {
+  book = parse("household \"A\" tax = income * 10% * {switch}")
+  TaxTable.new(book.rules, Rounding {}).bands
+    .map(band => "{grouped(band.span.first)}: {formula_text(band.formula, "income")}")
+}
+
+test bands_with {
+  "min(1, max(0, income - 20 000))" => ["0: 0", "20 001: income × 0.1"]
+  "min(1, max(income - 20 000, 0))" => ["0: 0", "20 001: income × 0.1"]
+  "max(min(1, income - 20 000), 0)" => ["0: 0", "20 001: income × 0.1"]
+  "min(1, max(20 000 - income, 0))" => ["0: income × 0.1", "20 000: 0"]
+  "min(1, income)"                  => ["0: income × 0.1"]
+}
+
 fn refusal_of(rules: Str) -> Text {
   _ = write(parse("household \"A\": n = 1  household \"B\": n = 0  {rules}")) catch NoTable(e) {
     return "{e.household} at {e.cause.income}: {e.cause.rule}, {e.cause.obstacle.name}"

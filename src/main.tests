@@ -118,6 +118,13 @@ test "a step in a band of two incomes is listed as a jump, in both editions" wit
   })
 }
 
+test "a switch multiplies an amount that varies" with scenarios {
+  with_tool(() => {
+    expect run_command("-", input: case_file("switches.rules"))
+      == CommandResult { stdout: case_file("switches.txt") }
+  })
+}
+
 test "the public page is as its owner specified it" with scenarios {
   with_tool(() => {
     for name in ["shown-rows", "refunds-and-fractions", "percentages-and-losses", "writers-words"] {
