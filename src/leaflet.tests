@@ -181,6 +181,8 @@ fn refusal_of(rules: Str) -> Text {
 
 test refusal_of {
   "tax = income * income"                              => "A at 0: tax, varying_product"
+  "tax = income * max(income - 2 000, 0)"              => "A at 2000: tax, varying_product"
+  "tax = if income <= 1 then income * income else 0"   => "A at 0: tax, varying_product"
   "tax = if n = 0 then 1 / (income + 1) else 0"        => "B at 0: tax, varying_divisor"
   "tax = income * max(1, income - 1 000 000 000 000)"  => "A at 1000000000002: tax, varying_product"
   "tax = if income = 7 then 1 / (income - 7) else 0"   => "A at 7: tax, zero_divisor"
@@ -191,4 +193,43 @@ test refusal_of {
   "tax = if n > 0 and income / n > 5 then 1 else 0"    => "accepted"
   "tax = if n = 0 or income / n > 5 then 1 else 0"     => "accepted"
   "tax = if income = 7 then income * income else 0"    => "accepted"
+}
+
+// These are all the ways to write an amount that goes between 0 and `height` with `excess`.
+fn ramps(excess: Str, height: Int) -> List<Text> {
+  var written = List<Text>()
+  for floored in ["max(0, {excess})", "max({excess}, 0)"] {
+    written.extend(["min({height}, {floored})", "min({floored}, {height})"])
+    for over in ["max(0, {excess} - {height})", "max({excess} - {height}, 0)"] {
+      written.push("{floored} - {over}")
+    }
+  }
+
+  for capped in ["min({height}, {excess})", "min({excess}, {height})"] {
+    written.extend(["max(0, {capped})", "max({capped}, 0)"])
+  }
+
+  written
+}
+
+const uses: List<Text> = [
+  "ramp * income",
+  "income * ramp",
+  "ramp * 10% * (income + 500)",
+  "(10% + 5% * ramp) * income",
+  "(income - ramp) * (1 - ramp)",
+  "ramp * ramp",
+  "income / (1 + ramp)",
+]
+
+// A ramp of height 2 has just one income between its ends, and no amount varies over one income.
+test "in any order, a switch is accepted, and a longer ramp that makes a curve is refused" {
+  excess = each("income", "income - 1", "income - 20 000", "5 - income", "20 000 - income")
+  height = each(1..=4)
+  for ramp in ramps(excess, height) {
+    for use in uses {
+      outcome = refusal_of("ramp = {ramp}  tax = {use}")
+      expect if height <= 2 { outcome == "accepted" } else { outcome.contains(": tax, varying_") }
+    }
+  }
 }

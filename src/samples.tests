@@ -111,11 +111,8 @@ fn Maker.term(edit self, depth: Int) -> Term {
   }
 }
 
-// This is 0 up to some income and 1 above it. A product with it has a steep formula for one income.
-fn Maker.switch(edit self) -> Term {
-  excess = Term.minus(:name("income"), whole(@rng.below(80) * @unit))
-  :smallest([whole(1), :largest([whole(0), excess])])
-}
+// This goes between 0 and 1 in one euro. A product with it can have a steep formula for one income.
+fn Maker.switch(edit self) -> Term { @ramp(1) }
 
 // This rises or drops in one, two or three equal steps, of a euro of income each. That makes a
 // steep band of a few incomes.
