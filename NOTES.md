@@ -28,6 +28,8 @@
     incomes is in a band of three or more whose rate explains it.
 15. A percentage that I copy from the leaflet into a rule keeps its value, or is refused.
 16. What an example says that the table gives is exactly what the table gives.
+17. A switch made of `min` and `max`, which goes between 0 and 1 in one euro, can multiply an amount
+    in whichever order I write it.
 
 ## Other rules that a user would notice
 - The leaflet is in English, and its numbers are written `11 294.50`. The public page is in French,
@@ -41,6 +43,8 @@
   `show`, or on an `income` or `tax` row that's never relabeled.
 - A `show` that runs over several lines is refused at the line that has the word `show`.
 - A curve, such as a rebate whose rate itself slides with income, is refused and never approximated.
+- No amount varies over a single income, and an income at which a `min` or a `max` ties counts by
+  itself. So `income * min(2, income)` is accepted, and `income * min(3, income)` is a curve.
 - An income is a whole number of euros, from 0 up. There's no highest one.
 - A figure whose decimals never end is printed as a fraction, such as `income × 1/3 - 100/3`.
 - A formula with a negative deduction or rate is printed as `income × 0.1 + 50` or

@@ -89,7 +89,9 @@ and 12 seconds for 4 000.
   all divisions. Only a rule can divide: a fact or a bracket takes just a number.
 
 A rule that multiplies two amounts that both vary with the income, or divides by such an amount,
-makes a curve. It's refused, with its line, the household and the income.
+makes a curve. It's refused, with its line, the household and the income. A switch made of `min` and
+`max` that goes between 0 and 1 in one euro, such as `min(1, max(income - 20 000, 0))` or
+`min(1, income)`, makes no curve. It can multiply any amount, in whichever order it's written.
 
 ## The public edition
 `--public` prints one self-contained web page in French instead, ready to post or print, such as
@@ -207,7 +209,8 @@ doesn't finish.
   all, and the figures in it.
 - That jumps are listed in order of income, that no jump or loss is listed twice, and that a loss
   across a boundary has its own line.
-- That valid rules are accepted, that a refusal prints no leaflet, and that the program finishes.
+- That valid rules are accepted, including a switch in any order, that a refusal prints no
+  leaflet, and that the program finishes.
 
 The tests make up rules files (src/samples.tests) with up to three households, every operator and
 comparison, and all six roundings. They read the printed leaflets back as the public would

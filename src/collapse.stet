@@ -38,12 +38,35 @@ pub fn collapse(rules: [Rule], edit span: Span) -> List<Formula> {
     span.is_start_of(old span) and follow_rules(result, rules, span)
   }
 
+  var attempt = copy span
+  formulas = collapse_with(:joined, rules, edit attempt) catch failure {
+    // Only a span's two ends can be ties, so with more than one income between them, it's a curve.
+    if not attempt.has_at_most(3) { fail failure }
+    return collapse_with(:apart, rules, edit span)
+  }
+
+  span = attempt
+  formulas
+}
+
+// What becomes of an income at which the two amounts in a `min` or a `max` are equal.
+//
+// Joined to the incomes on one side, it can make an amount seem to vary. `min(1, income)` has the
+// formula `income` from 0 to 1, so it couldn't multiply another that varies. Setting ties apart
+// mends that whatever the order, but it can move a table's boundaries, so it's only a second try.
+type Ties = joined | apart
+
+fn collapse_with(ties: Ties, rules: [Rule], edit span: Span) -> List<Formula> {
+  claim if succeeds {
+    span.is_start_of(old span) and follow_rules(result, rules, span)
+  }
+
   var formulas = List<Formula>()
   for at, rule in rules {
     // The span only ever shrinks, so the formulas that are already made go on holding.
     invariant span.is_start_of(old span) and follow_rules(formulas, rules[..at], span)
 
-    above = Above { rules: rules[..at], formulas }
+    above = Above { rules: rules[..at], formulas, ties }
     formula = above.formula_for(rule.expression, edit span) catch failure {
       obstacle = match failure {
         Obstacle(found) => found
@@ -60,7 +83,7 @@ pub fn collapse(rules: [Rule], edit span: Span) -> List<Formula> {
 }
 
 // The rules above the one that's being collapsed, and their formulas.
-type Above { rules: [Rule], formulas: [Formula] }
+type Above { rules: [Rule], formulas: [Formula], ties: Ties }
 
 spec fn Above.value_of(self, expression: Expression, income: Int) -> Ratio {
   expression.value(amounts(@rules, income), income)
@@ -85,6 +108,11 @@ fn Above.formula_for(self, expression: Expression, edit span: Span) -> Formula {
     :operation(operator, left, right) => {
       left_formula = @formula_for(left, edit span)
       right_formula = @formula_for(right, edit span)
+      if @ties is :apart and operator is :min | :max {
+        // This ends the span just before a tie, or at the tie if it starts with one.
+        _ = compare(:equal, left_formula, right_formula, edit span)
+      }
+
       formula = apply(operator, left_formula, right_formula, edit span)
       prove every income: Integer {
         x = income.value()

@@ -217,7 +217,7 @@ const uses: List<Text> = [
   "income * ramp",
   "ramp * 10% * (income + 500)",
   "(10% + 5% * ramp) * income",
-  "(income - ramp) * (1 - ramp)",
+  "(2 * income - ramp) * (1 - ramp)",
   "ramp * ramp",
   "income / (1 + ramp)",
 ]
