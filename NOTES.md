@@ -1,12 +1,7 @@
 # Notes
 
 ## Open questions about the spec
-- **Should `--cents` round the formulas too?** Its ticket asks for the page's amounts to the cent, but
-  a rounded formula breaks rules 1 and 2, which it doesn't name. In the example, a single person with
-  18 138 € owes 221 €, and would work out 220 € if `2 677,49885 €` read `2 677,50 €`. So a table's
-  formulas and fixed amounts stay exact, and so does the formula in an example's calculation.
-- **And the line on refunds?** With a tax that's rounded down to the cent, it would read "-12,50 €
-  devient -12,51 €", which breaks rule 9. So it keeps its `-12,505 €`.
+None.
 
 ## Rules that must always hold
 1. For any whole income, the table gives me exactly the tax that the original rules give.

@@ -78,6 +78,8 @@ and 12 seconds for 4 000.
 - **Conditions** compare amounts by `< <= = >= >`, and are joined by `and` and `or`. `and` binds
   tighter. For any other grouping, nest the `if`s.
 - **Numbers** are written `11294`, `11 294`, `2.5` or `45.25%`. A decimal comma is refused.
+- **Beware: a percentage is just a number.** `20%` is 0.2, so `gross - 20%` takes off 0.20 €, with no
+  error. To take off a fifth, write `gross * (1 - 20%)`.
 - **A point can't go between thousands.** A number is refused if it's one to three digits, the first
   not 0, then a point, then exactly three digits, with no `%` after it. So `28.797` and `1.000.000`
   are refused. Write `28 797` for thousands, or `28.7970` for a decimal. `0.125`, `5.125%`,

@@ -1,4 +1,5 @@
 # Reviews
+Each review describes the program at its commit. Bugs 1, 2 and 3 have since been fixed.
 
 ## 2027-01-09, at 68d9a68
 Two bugs, both with a switch made of `min` and `max`. No wrong tax, missed loss or panic was seen.

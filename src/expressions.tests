@@ -16,6 +16,8 @@ test value_at_ten {
   "income - 3 - 2"                            => "5"
   "income / 4 / 3"                            => "5/6"
   "-income + 15% * -2"                        => "-10.3"
+  "income - 20%"                              => "9.8"
+  "income * (1 - 20%)"                        => "8"
   "min(12, income, 11) + max(1, 2, 3)"        => "13"
   "if income < 10 then 1 else 2"              => "2"
   "if income <= 10 then 1 else 2"             => "1"
