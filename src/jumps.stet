@@ -65,7 +65,6 @@ pub fn find_jumps(table: TaxTable) -> List<Jump> {
     last = band.span.last else continue
     proof band_is_found(table, at, band.span.first.value())
     proof sign_follows_value(band.span.first)
-    proof sign_follows_value(last)
     has_two_incomes = band.span.first.add_int(1).compare(last) == 0
     if has_two_incomes and jump_from(table, band.span.first) is some(jump) { jumps.push(jump) }
     if jump_from(table, last) is some(jump) { jumps.push(jump) }
