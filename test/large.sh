@@ -16,6 +16,14 @@ test "$(grep -c '^<table class="example">' out)" = 1000
 "$PROGRAM" --public --cents brackets.rules > out
 test "$(grep -c '^<table class="example">' out)" = 1000
 
+# 300 switches, each of which needs a second try, and 300 fees that each make a band of two incomes.
+{
+  echo 'household "A" tax = 0'
+  seq 300 | sed 's/.*/+ 0.1% * income * min(1, max(income - &0000, 0))/'
+  seq 300 | sed 's/.*/+ (if income >= &5000 then 30 else 0) + 50 * min(1, max(0, income - &5000))/'
+} | "$PROGRAM" - > out
+test "$(grep -c 'the tax rises by' out)" = 900
+
 # 5 000 households, each with one point where earning more leaves less.
 {
   seq 5000 | awk '{ print "household \"" $1 "\": limit =", $1 }'
