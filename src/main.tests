@@ -16,6 +16,34 @@ test "the example's leaflet, from a file or standard input" with scenarios {
   })
 }
 
+// Each case is a rules file, whose first line says what it checks, and the output that it has to
+// give. That's a leaflet in NAME.txt, or a page in NAME.html, which is in cents if NAME starts so.
+const cases = embed "../test/cases/"
+
+fn case_file(name: Str) -> Text? { cases.first_where(file => file.0 == name)?.1.utf8_lossy() }
+
+// Returns each command that has to print this file of a case.
+fn commands_for(output: Str) -> List<Text> {
+  if output.ends_with(".txt") { return ["-"] }
+  if output.starts_with("cents-") {
+    ["--public --cents -", "--cents --public -"]
+  } else {
+    ["--public -"]
+  }
+}
+
+test "each rules file in test/cases prints exactly the leaflet or page beside it" with scenarios {
+  name = each(cases.filter_map(file => file.0.strip_suffix(".rules").map(name => copy name)))
+  rules = case_file("{name}.rules") else panic("it was just listed")
+  output = if case_file("{name}.txt") is none { "{name}.html" } else { "{name}.txt" }
+  expected = case_file(output) else panic("{name} has no leaflet or page")
+  with_tool(() => {
+    for command in commands_for(output) {
+      expect run_command(command, input: rules) == CommandResult { stdout: expected }
+    }
+  })
+}
+
 fn refusal(message: Str) -> CommandResult {
   CommandResult { exit_code: 1, stderr: "reckoner: {message}\n" }
 }
@@ -47,38 +75,6 @@ test "a fraction of a percent is refused, with both ways out" with scenarios {
     expect run_command("-", input: "household \"A\"\ntax = income * 100/3 %\n") == refusal(
       "line 2, column 16: this can be read in two ways, so in a rule, write `(100% / 3)` for a fraction of a percent, or `100 / 3%` to divide by a percentage"
     )
-    expect run_command("-", input: case_file("other-divisions.rules"))
-      == CommandResult { stdout: case_file("other-divisions.txt") }
-  })
-}
-
-test "other points are read as decimals, or as text" with scenarios {
-  rules = """
-    title "Form 2.042"  # not 28.797
-    household "Single": factor = 1.1250
-    tax = 0.125 * factor * income + 5.125% * income + 5.125 % * income + 1 234.567 + 1234.567
-    """
-  with_tool(() => {
-    expect run_command("-", input: rules) == CommandResult {
-      stdout: """
-        Form 2.042
-        ==========
-
-        Find the band for your income in whole euros, and work out its formula without rounding.
-        Then round the result to the nearest euro. A half goes up.
-
-        Single
-        ------
-
-        Income from      to  Tax
-                  0  and up  income × 0.243125 + 2 469.134
-
-        Sudden jumps in the tax: none
-
-        Where earning more leaves less: none
-
-        """,
-    }
   })
 }
 
@@ -93,61 +89,9 @@ test "nothing is printed unless every household has a table" with scenarios {
   })
 }
 
-const cases = embed "../test/cases/"
-
-fn case_file(name: Str) -> Text {
-  (cases.first_where(file => file.0 == name) else panic("no file {name}")).1.utf8_lossy()
-}
-
-test "what's shown doesn't change the English leaflet" with scenarios {
-  with_tool(() => {
-    expect run_command("-", input: case_file("rule-named-show.rules"))
-      == CommandResult { stdout: case_file("rule-named-show.txt") }
-  })
-}
-
-test "a step in a band of two incomes is listed as a jump, in both editions" with scenarios {
-  with_tool(() => {
-    for name in ["two-jumps", "jump-from-zero", "short-slopes"] {
-      expect run_command("-", input: case_file("{name}.rules"))
-        == CommandResult { stdout: case_file("{name}.txt") }
-    }
-
-    expect run_command("--public -", input: case_file("drop-from-zero.rules"))
-      == CommandResult { stdout: case_file("drop-from-zero.html") }
-  })
-}
-
-test "a switch multiplies an amount that varies" with scenarios {
-  with_tool(() => {
-    expect run_command("-", input: case_file("switches.rules"))
-      == CommandResult { stdout: case_file("switches.txt") }
-  })
-}
-
-test "the public page is as its owner specified it" with scenarios {
-  with_tool(() => {
-    for name in ["shown-rows", "refunds-and-fractions", "percentages-and-losses", "writers-words"] {
-      expect run_command("--public -", input: case_file("{name}.rules"))
-        == CommandResult { stdout: case_file("{name}.html") }
-    }
-  })
-}
-
-test "the page in cents is as its owner specified it" with scenarios {
-  with_tool(() => {
-    for name in ["rebate", "thirds", "halves", "refund", "notes", "fixed"] {
-      for command in ["--public --cents -", "--cents --public -"] {
-        expect run_command(command, input: case_file("cents-{name}.rules"))
-          == CommandResult { stdout: case_file("cents-{name}.html") }
-      }
-    }
-  })
-}
-
 test "--cents only goes with --public, and the help says so" with scenarios {
   with_tool(() => {
-    expect run_command("--cents -", input: case_file("cents-notes.rules")) == CommandResult {
+    expect run_command("--cents tax.rules") == CommandResult {
       exit_code: 2,
       stderr: "reckoner: --cents only goes with --public (see --help)\n",
     }

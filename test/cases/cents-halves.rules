@@ -1,3 +1,4 @@
+# In cents, half a cent goes up, and the writer's words and plain numbers aren't rounded.
 title "Forfait de 0,125 €"
 round down to the cent
 household "Foyer à 1,2345 €": fee = 0.125

@@ -1,3 +1,4 @@
+# In cents, the rows and a formula's result are rounded, and the formula isn't.
 title "Impôt avec décote"
 household "Célibataire": shares = 1
 brackets scale

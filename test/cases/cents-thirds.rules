@@ -1,3 +1,4 @@
+# In cents, a third of a euro is rounded, and a third in a plain number or a rate isn't.
 round down to the euro
 household "Couple, 2 enfants": shares = 3
 brackets scale

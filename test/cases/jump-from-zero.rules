@@ -1,2 +1,3 @@
+# The leaflet lists a rise in a band of two incomes as a jump.
 household "A"
 tax = 10% * income + 500 * min(1, income)

@@ -1,3 +1,4 @@
+# The page has rows in percent, and single losses, stretches and an endless stretch.
 round to the nearest cent
 household "Foyer": base = 10%
 show base in percent as "Taux de base"

@@ -1,3 +1,4 @@
+# What's shown doesn't change the English leaflet, and a rule can be named `show`.
 household "Single": shares = 2
 show shares as "Nombre de parts"
 show = 10% * max(0, income - 1 000 * shares)

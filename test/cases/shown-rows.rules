@@ -1,3 +1,4 @@
+# The page has just the rows that are shown, in the order of the rules.
 title "Impôt sur les revenus de 2023"
 household "Célibataire": adults = 1, shares = 1
 household "Couple, un enfant": adults = 2, shares = 2.5

@@ -1,3 +1,4 @@
+# The writer's words are escaped on the page, and never restyled.
 title "Formulaire 2.042 <b> & annexes"
 round up to the cent
 household "Revenu < 1.500 & > 0": fee = 1 234.5
