@@ -181,6 +181,7 @@ fn refusal_of(rules: Str) -> Text {
 
 test refusal_of {
   "tax = income * income"                              => "A at 0: tax, varying_product"
+  "tax = income * min(2, income)"                      => "A at 0: tax, varying_product"
   "tax = income * max(income - 2 000, 0)"              => "A at 2000: tax, varying_product"
   "tax = if income <= 1 then income * income else 0"   => "A at 0: tax, varying_product"
   "tax = if n = 0 then 1 / (income + 1) else 0"        => "B at 0: tax, varying_divisor"

@@ -52,6 +52,9 @@ test "a mistake in the rules is located" with scenarios {
   with_tool(() => {
     expect run_command("-", input: "household \"A\"\ntax = incom")
       == refusal("line 2, column 7: `incom` isn't defined above this rule")
+    expect run_command("-", input: "household \"A\"\ntax = max(0,5 * income)\n") == refusal(
+      "line 2, column 12: write numbers as in 1 234.5, and put a space after a comma between two numbers"
+    )
     write_file("latin.rules", concat(["d", [u8(0xe9)], "cote = 1"]))
     expect run_command("latin.rules") == refusal("the rules have to be saved as UTF-8")
   })
@@ -121,6 +124,19 @@ test "no page is printed unless every household has a table" with scenarios {
   })
 }
 
+test "a division isn't protected by a test in a later rule" with scenarios {
+  rules = """
+    household "Parent": children = 2
+    household "Alone": children = 0
+    each = income / children
+    tax = if children > 0 then 10% * each else 0
+    """
+  with_tool(() => {
+    expect run_command("--public -", input: rules)
+      == refusal("line 3: for \"Alone\" at an income of 0, `each` divides by zero")
+  })
+}
+
 test "a wrong `show` is refused at its line" with scenarios {
   scale = "household \"A\"\nbrackets scale 10% above 0\nshow scale in euros as \"Barème\"\ntax = scale(income)\n"
   clash = "household \"A\"\ngross = 10% * income\ntax = gross\nshow gross in euros as \"Revenu\"\n"
@@ -137,8 +153,8 @@ test "a wrong `show` is refused at its line" with scenarios {
 
 test "a missing file or operand exits with 2" with scenarios {
   with_tool(() => {
-    expect run_command("x")
-      == CommandResult { exit_code: 2, stderr: "reckoner: \"x\": no such file or folder\n" }
+    missing = CommandResult { exit_code: 2, stderr: "reckoner: \"x\": no such file or folder\n" }
+    expect run_command("x") == missing and run_command("--public x") == missing
     expect run_command("").exit_code == 2
     expect run_command("--help").stdout.contains("usage")
   })

@@ -25,6 +25,12 @@ diff "$examples/income-tax.txt" out
 expect_exit 0 "$PROGRAM" --public income-tax.rules
 diff "$examples/income-tax.html" out
 
+cases=$(dirname "$0")/cases
+mkdir 2027
+cp "$cases/word-processor.rules" 2027/fee.rules
+expect_exit 0 "$PROGRAM" 2027/fee.rules
+diff "$cases/word-processor.txt" out
+
 echo 'household "A" tax = income * income' > curve.rules
 expect_exit 1 "$PROGRAM" curve.rules
 expect_text err 'so it has no table'
