@@ -1,6 +1,7 @@
 // Writes the leaflet, as plain text.
 import big { Integer }
 import unicode
+import ./contents { Refund, gather }
 import ./formula { Formula }
 import ./fraction { grouped }
 import ./jumps { Jump }
@@ -12,18 +13,11 @@ import ./tax_table { TaxTable }
 import ./worked_examples { Boundary, Example }
 
 pub fn write(book: Rulebook) -> Text {
-  rounding = book.rounding else Rounding {}
-  var sections = List<Text>(), has_refund = false
-  for household in book.households {
-    section = Section.new(book, household, rounding)
-    sections.push(section_text(household.name, section, rounding))
-    has_refund = has_refund or section.has_refund
-  }
-
-  var top = instructions(rounding)
-  if has_refund { top.add(note_on_refunds(rounding)) }
+  contents = gather(book, section_text)
+  var top = instructions(contents.rounding)
+  if contents.refund is some(refund) { top.add(note_on_refunds(refund)) }
   var parts: List<Text> = [heading(book.title else "Tax ready reckoner", "="), top]
-  parts.append(sections)
+  parts.append(contents.households)
   parts.join("\n")
 }
 
@@ -35,13 +29,13 @@ fn instructions(rounding: Rounding) -> Text {
     """
 }
 
-fn note_on_refunds(rounding: Rounding) -> Text {
-  example = rounding.halfway_refund()
+fn note_on_refunds(refund: Refund) -> Text {
   "A result below zero is a refund, and is rounded like this: "
-    + "{example.money()} becomes {money(rounding.coins(example), rounding)}.\n"
+    + "{refund.amount.money()} becomes {refund.rounded.money()}.\n"
 }
 
-fn section_text(name: Str, section: Section, rounding: Rounding) -> Text {
+fn section_text(name: Str, section: Section) -> Text {
+  rounding = section.table.rounding
   var parts: List<Text> = [
     heading(name, "-"),
     band_table(section.table),

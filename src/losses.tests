@@ -1,9 +1,8 @@
-import ./rounding
 import ./rulebook { parse }
 
 fn losses_in(text: Str) -> List<(Int?, Int?)> {
   book = parse("household \"A\" {text}")
-  table = TaxTable.new(book.rules, book.rounding else rounding.Rounding {})
+  table = TaxTable.new(book.rules, book.rounding)
   find_losses(table).map(span => (span.first.to_int(), span.last?.to_int()))
 }
 

@@ -3,6 +3,7 @@
 // It's built as Html, which escapes whatever is put in it, so the writer's words can't be markup.
 import big { Integer }
 import markup
+import ./contents { Refund, gather }
 import ./formula { Formula }
 import ./fraction { Fraction }
 import ./french { euros, no_break }
@@ -18,28 +19,30 @@ import ./worked_examples { Boundary, Example }
 
 const style: Html = embed "style.html"
 
+// A household has two places on the page, since all the worked examples go last.
+data Parts { table: Html, examples: Html? }
+
 // Only the worked examples need the precision. Incomes and the notes' amounts are whole cents
 // already, and the formulas and the line on refunds have to be exact.
 pub fn write(book: Rulebook, precision: Precision = :exact) -> Text {
-  rounding = book.rounding else Rounding {}
-  var tables = List<Html>(), examples = List<Html>(), has_refund = false
-  for household in book.households {
-    section = Section.new(book, household, rounding)
-    tables.push(table_with_notes(household.name, section, rounding))
-    has_refund = has_refund or section.has_refund
-    if not section.boundaries.is_empty() { examples.push("<h3>{household.name}</h3>\n") }
-    for boundary in section.boundaries {
-      examples.push(worked_examples(boundary, section.rules, book.labels, rounding, precision))
-    }
-  }
+  contents = gather(book, (name, section) => Parts {
+    table: table_with_notes(name, section),
+    examples: examples_for(name, section, book.labels, precision),
+  })
 
   var top = List<Html>()
   if book.labels.shows.get("income") is some(show) {
     top.push("<p>Revenu à retenir{no_break}: {show.row.label}</p>\n")
   }
 
-  top.push(instructions(rounding))
-  if has_refund { top.push(note_on_refunds(rounding)) }
+  top.push(instructions(contents.rounding))
+  if contents.refund is some(refund) { top.push(note_on_refunds(refund)) }
+  var tables = List<Html>(), examples = List<Html>()
+  for parts in take contents.households {
+    tables.push(parts.table)
+    if parts.examples is some(found) { examples.push(found) }
+  }
+
   if not examples.is_empty() { examples.insert(0, "<h2>Exemples de calcul</h2>\n") }
   page = document(book.title else "Barème de l’impôt", "{top}{tables}{examples}")
 
@@ -86,13 +89,13 @@ fn instructions(rounding: Rounding) -> Html {
 
 // The example is halfway between two coins, so it would teach the wrong rounding if it lost a
 // digit.
-fn note_on_refunds(rounding: Rounding) -> Html {
-  example = rounding.halfway_refund()
-  change = "{french.money(example)} devient {money(rounding.coins(example), rounding)}"
+fn note_on_refunds(refund: Refund) -> Html {
+  change = "{french.money(refund.amount)} devient {french.money(refund.rounded)}"
   "<p>Un résultat négatif est un remboursement, et s’arrondit ainsi{no_break}: {change}.</p>\n"
 }
 
-fn table_with_notes(name: Str, section: Section, rounding: Rounding) -> Html {
+fn table_with_notes(name: Str, section: Section) -> Html {
+  rounding = section.table.rounding
   jumps = note("Sauts de l’impôt", section.jumps.map(jump => jump_text(jump, rounding)))
   losses = note(
     "Quand gagner plus laisse moins",
@@ -149,6 +152,16 @@ fn recovery_text(loss: Loss) -> Text {
 
 fn when_income_goes(from: Integer, to: Integer) -> Text {
   "Quand le revenu passe de {euros(from)} à {euros(to)}"
+}
+
+// Returns none if the household's table has no boundary.
+fn examples_for(name: Str, section: Section, labels: Labels, precision: Precision) -> Html? {
+  if section.boundaries.is_empty() { return none }
+  examples = section.boundaries.map(boundary => {
+    worked_examples(boundary, section.rules, labels, section.table.rounding, precision)
+  })
+
+  "<h3>{name}</h3>\n{examples}"
 }
 
 fn worked_examples(

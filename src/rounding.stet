@@ -89,16 +89,6 @@ pub fn Rounding.in_euros(self, take coins: Integer) -> Fraction {
   Fraction { numerator: coins, denominator: Integer.from_int(@coin.per_euro) }
 }
 
-// The refund that's used to show how one is rounded. It's halfway between two coins.
-pub fn Rounding.halfway_refund(self) -> Fraction {
-  thousandths = match @coin {
-    :euro => -12_500
-    :cent => -12_505
-  }
-
-  Fraction { numerator: Integer.from_int(thousandths), denominator: Integer.from_int(1_000) }
-}
-
 pub proof fn equal_amounts_round_alike(rounding: Rounding, a: Ratio, b: Ratio) {
   claim if a.equals(b) { rounding.rounded(a) == rounding.rounded(b) }
 

@@ -8,7 +8,7 @@ import ./tokens { eat_word, expect_word, is_at_number, peek_word, read_number, r
 
 pub data Rulebook {
   title: Text? = none,
-  rounding: Rounding? = none,
+  rounding: Rounding = Rounding {},
   households: List<Household> = [],
   rules: List<Rule> = [],
   labels: Labels = Labels {},
@@ -75,6 +75,7 @@ type Reader {
   lines: scan.LineIndex,
   book: Rulebook = Rulebook {},
   names: Names = Map(),
+  has_read_rounding: Bool = false,
 }
 
 fn Reader.read_statement(edit self) {
@@ -83,8 +84,9 @@ fn Reader.read_statement(edit self) {
     if @book.title is not none { fail @input.error_at(start, "there's already a title") }
     @book.title = read_quoted(edit @input)
   } else if eat_word(edit @input, "round") {
-    if @book.rounding is not none { fail @input.error_at(start, "the tax is only rounded once") }
+    if @has_read_rounding { fail @input.error_at(start, "the tax is only rounded once") }
     @book.rounding = read_rounding(edit @input)
+    @has_read_rounding = true
   } else if eat_word(edit @input, "household") {
     @read_household(start)
   } else if eat_word(edit @input, "brackets") {

@@ -10,7 +10,7 @@ const income_tax: [u8] = embed "../examples/income-tax.rules"
 
 fn tax_in(text: Str, household: Size, income: Int) -> Text {
   book = parse(text)
-  table = TaxTable.new(book.rules_for(book.households[household]), book.rounding else Rounding {})
+  table = TaxTable.new(book.rules_for(book.households[household]), book.rounding)
   table.rounding.in_euros(table.tax(Integer.from_int(income))).money()
 }
 

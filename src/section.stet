@@ -1,5 +1,4 @@
-// What there is to say about one household. Every edition of the leaflet is written from this, so
-// they can only differ in their wording.
+// What there is to say about one household.
 import big { Integer }
 import ./collapse { NoFormula }
 import ./fraction { Fraction }
@@ -33,8 +32,8 @@ pub data Loss { start: Point, end: Point?, rate: Fraction, recovery: Integer? }
 // An income, and the coins that are left of it after tax.
 pub data Point { income: Integer, left: Integer }
 
-pub fn Section.new(book: Rulebook, household: Household, rounding: Rounding) -> Section {
-  work_out(book.rules_for(household), rounding) catch cause {
+pub fn Section.new(book: Rulebook, household: Household) -> Section {
+  work_out(book.rules_for(household), book.rounding) catch cause {
     fail NoTable { household: household.name, cause }
   }
 }
