@@ -1,4 +1,5 @@
-// What a leaflet says, in any edition.
+// What a leaflet says, in any edition. Every figure is worked out here or in a household's section,
+// in euros, so an edition only chooses what to show, and how to word it.
 import big { Integer }
 import ./fraction { Fraction }
 import ./rounding { Rounding }
@@ -37,5 +38,5 @@ fn halfway_refund(rounding: Rounding) -> Refund {
     denominator: Integer.from_int(1_000),
   }
 
-  Refund { amount, rounded: rounding.in_euros(rounding.coins(amount)) }
+  Refund { amount, rounded: rounding.apply(amount) }
 }

@@ -31,6 +31,8 @@ pub fn Fraction.is_negative(self) -> Bool { @numerator.negative }
 
 pub fn Fraction.negated(self) -> Fraction { Fraction { ..self, numerator: @numerator.neg() } }
 
+pub fn Fraction.abs(self) -> Fraction { Fraction { ..self, numerator: @numerator.abs() } }
+
 pub fn Fraction.in_percent(self) -> Fraction {
   Fraction { ..self, numerator: @numerator.mul_int(100) }
 }

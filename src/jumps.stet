@@ -2,14 +2,19 @@
 import big { Integer }
 import ./bands { Band }
 import ./formula { Formula }
-import ./fraction { sign_follows_value }
+import ./fraction { Fraction, sign_follows_value }
 import ./ratio { Ratio, whole }
 import ./rounding { Rounding, step_is_near_rate }
 import ./rules { Rule, exact_tax }
 import ./tax_table { TaxTable, band_is_found, income_has_a_band, tax_follows_rules }
 
-// The tax, in coins, is `before` at this income and `after` at one euro more.
-pub data Jump { income: Integer, before: Integer, after: Integer }
+// The rounded tax is `before` at this income and `after` at the next, and `size` is how far apart
+// those are. All three are in euros.
+pub data Jump { income: Integer, before: Fraction, after: Fraction, size: Fraction }
+
+pub fn Jump.next_income(self) -> Integer { @income.add_int(1) }
+
+pub fn Jump.is_drop(self) -> Bool { @after.is_below(@before) }
 
 // True if one more euro than this income changes the tax more steeply than either income's band can
 // account for.
@@ -36,7 +41,11 @@ spec fn is_steeper(change: Int, tax: Formula, rounding: Rounding) -> Bool {
 
 spec fn Jump.is_in(self, table: TaxTable) -> Bool {
   x = @income.value()
-  is_jump(table, x) and @before.value() == table.tax_at(x) and @after.value() == table.tax_at(x + 1)
+  (before, after) = (table.tax_at(x), table.tax_at(x + 1))
+  is_jump(table, x)
+    and @before.value() == table.rounding.worth(before)
+    and @after.value() == table.rounding.worth(after)
+    and @size.value() == table.rounding.worth((after - before).abs())
 }
 
 // Only a band's last income is tried, and its first if it has two. Inside a longer band, one more
@@ -83,14 +92,16 @@ fn jump_from(table: TaxTable, income: Integer) -> Jump? {
   claim (result is not none) == is_jump(table, income.value())
   claim if result is some(jump) { jump.income == income and jump.is_in(table) }
 
-  next = income.add_int(1)
+  (next, rounding) = (income.add_int(1), table.rounding)
   (before, after) = (table.tax(income), table.tax(next))
   change = after.sub(before)
-  if outruns_band(change, table.band_for(income), table.rounding)
-      and outruns_band(change, table.band_for(next), table.rounding) {
-    Jump { income, before, after }
-  } else {
-    none
+  if not outruns_band(change, table.band_for(income), rounding) { return none }
+  if not outruns_band(change, table.band_for(next), rounding) { return none }
+  Jump {
+    income,
+    before: rounding.in_euros(before),
+    after: rounding.in_euros(after),
+    size: rounding.in_euros(change.abs()),
   }
 }
 
@@ -141,7 +152,7 @@ proof fn jumps_are_at_band_ends(table: TaxTable, income: Int) {
   }
 }
 
-// A jump's two amounts are what the original rules give, and they differ.
+// A jump's two amounts are what the original rules give, and they differ by its size.
 pub proof fn jumps_follow_rules(rules: [Rule], rounding: Rounding, income: Integer, next: Integer) {
   require rules.size > 0, not income.negative, next.value() == income.value() + 1
 
@@ -151,7 +162,10 @@ pub proof fn jumps_follow_rules(rules: [Rule], rounding: Rounding, income: Integ
   claim if TaxTable.new(rules, rounding) returns table {
     every jump in find_jumps(table) {
       if jump.income.value() == x {
-        jump.before.value() == before and jump.after.value() == after and before != after
+        jump.before.value() == rounding.worth(before)
+          and jump.after.value() == rounding.worth(after)
+          and jump.size.value() == rounding.worth((after - before).abs())
+          and before != after
       }
     }
   }

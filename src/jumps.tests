@@ -2,7 +2,7 @@ import ./rulebook { parse }
 
 fn jumps_in(tax: Str, rounding: Rounding = Rounding {}) -> List<Text> {
   table = TaxTable.new(parse("household \"A\" tax = {tax}").rules, rounding)
-  find_jumps(table).map(jump => "{jump.income}: {jump.before} to {jump.after}")
+  find_jumps(table).map(jump => "{jump.income}: {jump.before.money()} to {jump.after.money()}")
 }
 
 test jumps_in {
@@ -19,7 +19,7 @@ test "a steep formula for just one income doesn't hide a jump" {
 
   // None of these rates is over 100%. The steep one comes from multiplying by the switch.
   expect jumps_in("min(1, max(0, income - 10 000)) * min(income, 10 002) / 2")
-    == ["10000: 0 to 5001"]
+    == ["10000: 0 to 5 001"]
 }
 
 test "an ordinary rate for just one income isn't a jump" {
@@ -30,7 +30,7 @@ test "an ordinary rate for just one income isn't a jump" {
 test "a step that rounding hides isn't a jump" {
   tax = "if income > 100 then 0.25 else 0"
   expect jumps_in(tax).is_empty()
-  expect jumps_in(tax, Rounding { coin: :cent }) == ["100: 0 to 25"]
+  expect jumps_in(tax, Rounding { coin: :cent }) == ["100: 0 to 0.25"]
 }
 
 test "a pause between two steep bands isn't a jump" {
@@ -44,6 +44,6 @@ test "a band of two incomes explains one euro at most" {
 
   // It's the rounded tax that has to move by more than a euro.
   expect jumps_in("1.01 * min(1, income)").is_empty()
-  expect jumps_in("1.01 * min(1, income)", Rounding { coin: :cent }) == ["0: 0 to 101"]
+  expect jumps_in("1.01 * min(1, income)", Rounding { coin: :cent }) == ["0: 0 to 1.01"]
   expect jumps_in("min(1, income)", Rounding { coin: :cent }).is_empty()
 }

@@ -1,5 +1,4 @@
 // Writes the leaflet, as plain text.
-import big { Integer }
 import unicode
 import ./contents { Refund, gather }
 import ./formula { Formula }
@@ -35,16 +34,13 @@ fn note_on_refunds(refund: Refund) -> Text {
 }
 
 fn section_text(name: Str, section: Section) -> Text {
-  rounding = section.table.rounding
   var parts: List<Text> = [
     heading(name, "-"),
     band_table(section.table),
-    note_on_jumps(section.jumps, rounding),
-    note_on_losses(section.losses, rounding),
+    note_on_jumps(section.jumps),
+    note_on_losses(section.losses),
   ]
-  for boundary in section.boundaries {
-    parts.push(worked_examples(boundary, section.rules, rounding))
-  }
+  for boundary in section.boundaries { parts.push(worked_examples(boundary, section.rules)) }
 
   parts.join("\n")
 }
@@ -67,29 +63,28 @@ fn formula_text(formula: Formula, income: Str) -> Text {
   formula.text(income, rate => rate.text(), amount => amount.money())
 }
 
-fn note_on_jumps(jumps: [Jump], rounding: Rounding) -> Text {
+fn note_on_jumps(jumps: [Jump]) -> Text {
   lines = jumps.map(jump => {
-    change = jump.after.sub(jump.before)
-    "From an income of {grouped(jump.income)} to {grouped(jump.income.add_int(1))}, the tax "
-      + "{if change.negative { "drops" } else { "rises" }} by {money(change.abs(), rounding)}, "
-      + "from {money(jump.before, rounding)} to {money(jump.after, rounding)}."
+    "From an income of {grouped(jump.income)} to {grouped(jump.next_income())}, the tax "
+      + "{if jump.is_drop() { "drops" } else { "rises" }} by {jump.size.money()}, "
+      + "from {jump.before.money()} to {jump.after.money()}."
   })
 
   note("Sudden jumps in the tax", lines)
 }
 
-fn note_on_losses(losses: [Loss], rounding: Rounding) -> Text {
-  lines = losses.map(loss => "{loss_text(loss, rounding)}\n  {recovery_text(loss)}")
+fn note_on_losses(losses: [Loss]) -> Text {
+  lines = losses.map(loss => "{loss_text(loss)}\n  {recovery_text(loss)}")
   note("Where earning more leaves less", lines)
 }
 
-fn loss_text(loss: Loss, rounding: Rounding) -> Text {
+fn loss_text(loss: Loss) -> Text {
   start = "From an income of {grouped(loss.start.income)}"
-  before = money(loss.start.left, rounding)
+  before = loss.start.left.money()
   cause = "each extra euro is taxed at {loss.rate.in_percent().text()}%"
   end = loss.end else return "{start} up, {cause}, and what's left keeps falling from {before}."
 
-  fall = "what's left falls from {before} to {money(end.left, rounding)}"
+  fall = "what's left falls from {before} to {end.left.money()}"
   if loss.is_one_euro() {
     "{start} to {grouped(end.income)}, {fall}."
   } else {
@@ -106,9 +101,7 @@ fn note(title: Str, lines: [Text]) -> Text {
   if lines.is_empty() { "{title}: none\n" } else { "{title}\n{indented(lines.join("\n"))}" }
 }
 
-fn money(coins: Integer, rounding: Rounding) -> Text { rounding.in_euros(coins).money() }
-
-fn worked_examples(boundary: Boundary, rules: [Rule], rounding: Rounding) -> Text {
+fn worked_examples(boundary: Boundary, rules: [Rule]) -> Text {
   (below, above) = (boundary.below, boundary.above)
   var rows: List<List<Text>> = [
     ["By the rules:", "income", grouped(below.income), grouped(above.income)],
@@ -119,20 +112,19 @@ fn worked_examples(boundary: Boundary, rules: [Rule], rounding: Rounding) -> Tex
 
   "Worked examples at {grouped(below.income)} and {grouped(above.income)}\n"
     + indented(unicode.format_table(rows, []))
-    + "  By the table:  {calculation(below, rounding)}\n"
-    + "                 {calculation(above, rounding)}\n"
+    + "  By the table:  {calculation(below)}\n"
+    + "                 {calculation(above)}\n"
 }
 
-fn calculation(example: Example, rounding: Rounding) -> Text {
+fn calculation(example: Example) -> Text {
   income = grouped(example.income)
-  exact = example.formula.at(example.income)
   working = if example.formula.is_fixed() {
-    "{income} has the fixed amount {exact.money()}"
+    "{income} has the fixed amount {example.unrounded.money()}"
   } else {
-    "{formula_text(example.formula, income)} = {exact.money()}"
+    "{formula_text(example.formula, income)} = {example.unrounded.money()}"
   }
 
-  "{working}, so the tax is {money(rounding.coins(exact), rounding)}"
+  "{working}, so the tax is {example.tax.money()}"
 }
 
 fn indented(text: Str) -> Text { text.lines().map(line => "  {line}\n").join("") }

@@ -95,11 +95,10 @@ fn note_on_refunds(refund: Refund) -> Html {
 }
 
 fn table_with_notes(name: Str, section: Section) -> Html {
-  rounding = section.table.rounding
-  jumps = note("Sauts de l’impôt", section.jumps.map(jump => jump_text(jump, rounding)))
+  jumps = note("Sauts de l’impôt", section.jumps.map(jump_text))
   losses = note(
     "Quand gagner plus laisse moins",
-    section.losses.map(loss => "{loss_text(loss, rounding)} {recovery_text(loss)}"),
+    section.losses.map(loss => "{loss_text(loss)} {recovery_text(loss)}"),
   )
   "<h2>{name}</h2>\n{band_table(section.table)}{jumps}{losses}"
 }
@@ -126,22 +125,22 @@ fn formula_text(formula: Formula, income: Str) -> Text {
   formula.text(income, french.number, french.money)
 }
 
-fn jump_text(jump: Jump, rounding: Rounding) -> Text {
-  change = jump.after.sub(jump.before)
-  "{when_income_goes(jump.income, jump.income.add_int(1))}, l’impôt "
-    + "{if change.negative { "baisse" } else { "augmente" }} de {money(change.abs(), rounding)}{no_break}: "
-    + "il passe de {money(jump.before, rounding)} à {money(jump.after, rounding)}."
+fn jump_text(jump: Jump) -> Text {
+  verb = if jump.is_drop() { "baisse" } else { "augmente" }
+  "{when_income_goes(jump.income, jump.next_income())}, "
+    + "l’impôt {verb} de {french.money(jump.size)}{no_break}: "
+    + "il passe de {french.money(jump.before)} à {french.money(jump.after)}."
 }
 
-fn loss_text(loss: Loss, rounding: Rounding) -> Text {
-  before = money(loss.start.left, rounding)
+fn loss_text(loss: Loss) -> Text {
+  before = french.money(loss.start.left)
   cause = "chaque euro en plus est imposé à {french.percentage(loss.rate)}"
   end = loss.end
     else return "À partir d’un revenu de {euros(loss.start.income)}, {cause}, "
       + "et ce qui reste ne cesse de baisser depuis {before}."
 
   start = when_income_goes(loss.start.income, end.income)
-  fall = "ce qui reste tombe de {before} à {money(end.left, rounding)}"
+  fall = "ce qui reste tombe de {before} à {french.money(end.left)}"
   if loss.is_one_euro() { "{start}, {fall}." } else { "{start}, {cause}, et {fall}." }
 }
 
@@ -158,7 +157,7 @@ fn when_income_goes(from: Integer, to: Integer) -> Text {
 fn examples_for(name: Str, section: Section, labels: Labels, precision: Precision) -> Html? {
   if section.boundaries.is_empty() { return none }
   examples = section.boundaries.map(boundary => {
-    worked_examples(boundary, section.rules, labels, section.table.rounding, precision)
+    worked_examples(boundary, section.rules, labels, precision)
   })
 
   "<h3>{name}</h3>\n{examples}"
@@ -168,7 +167,6 @@ fn worked_examples(
   boundary: Boundary,
   rules: [Rule],
   labels: Labels,
-  rounding: Rounding,
   precision: Precision,
 ) -> Html {
   (below, above) = (boundary.below, boundary.above)
@@ -184,7 +182,7 @@ fn worked_examples(
     <table class="example">
     <tr><th>{labels.label_of(:income)}</th><th>{euros(below.income)}</th><th>{euros(above.income)}</th></tr>
     {rows}</table>
-    {bullets([calculation(below, rounding, precision), calculation(above, rounding, precision)])}
+    {bullets([calculation(below, precision), calculation(above, precision)])}
     """
 }
 
@@ -196,20 +194,18 @@ fn figure(amount: Fraction, unit: Unit, precision: Precision) -> Text {
   }
 }
 
-fn calculation(example: Example, rounding: Rounding, precision: Precision) -> Text {
+fn calculation(example: Example, precision: Precision) -> Text {
   income = euros(example.income)
-  exact = example.formula.at(example.income)
   formula = formula_text(example.formula, income)
   working = if example.formula.is_fixed() {
     "le montant fixe de {formula}"
   } else {
-    sign = if precision.changes(exact) { "≈" } else { "=" }
-    "{formula} {sign} {french.money(precision.shown(exact))}"
+    sign = if precision.changes(example.unrounded) { "≈" } else { "=" }
+    "{formula} {sign} {french.money(precision.shown(example.unrounded))}"
   }
 
-  coins = rounding.coins(exact)
-  kind = if coins.negative { "remboursement" } else { "impôt" }
-  "Pour {income}, le barème donne {working}, soit un {kind} de {money(coins.abs(), rounding)}."
+  kind = if example.tax.is_negative() { "remboursement" } else { "impôt" }
+  "Pour {income}, le barème donne {working}, soit un {kind} de {french.money(example.tax.abs())}."
 }
 
 fn note(title: Str, lines: [Text]) -> Html {
@@ -221,5 +217,3 @@ fn bullets(lines: [Text]) -> Html {
   for line in lines { items.push("<li>{line}</li>\n") }
   "<ul>\n{items}</ul>\n"
 }
-
-fn money(coins: Integer, rounding: Rounding) -> Text { french.money(rounding.in_euros(coins)) }

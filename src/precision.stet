@@ -15,8 +15,7 @@ pub fn Precision.shown(self, amount: Fraction) -> Fraction {
   claim not Ratio { top: 1, bottom: 200 }.is_below(added)
 
   if self is :exact { return amount }
-  to_the_cent = Rounding { direction: :nearest, coin: :cent }
-  to_the_cent.in_euros(to_the_cent.coins(amount))
+  Rounding { direction: :nearest, coin: :cent }.apply(amount)
 }
 
 // True if the amount that's shown isn't the true one.

@@ -85,8 +85,22 @@ fn Rounding.bias(self, denominator: Integer) -> Integer {
   }
 }
 
+// What a number of coins comes to in euros.
+pub spec fn Rounding.worth(self, coins: Int) -> Ratio {
+  Ratio { top: coins, bottom: @coin.per_euro }
+}
+
 pub fn Rounding.in_euros(self, take coins: Integer) -> Fraction {
+  claim result.value() == @worth((old coins).value())
+
   Fraction { numerator: coins, denominator: Integer.from_int(@coin.per_euro) }
+}
+
+// Rounds an amount, and gives it in euros again.
+pub fn Rounding.apply(self, amount: Fraction) -> Fraction {
+  claim result.value() == @worth(@rounded(amount.value()))
+
+  @in_euros(@coins(amount))
 }
 
 pub proof fn equal_amounts_round_alike(rounding: Rounding, a: Ratio, b: Ratio) {

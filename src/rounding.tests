@@ -5,7 +5,7 @@ fn round_thousandths(thousandths: Int, direction: Direction, coin: Coin) -> Text
     denominator: Integer.from_int(1_000),
   }
 
-  rounding.in_euros(rounding.coins(amount)).money()
+  rounding.apply(amount).money()
 }
 
 test round_thousandths {

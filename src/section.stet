@@ -29,8 +29,8 @@ pub data Section {
 // it starts, and `recovery` is the income that makes up for it.
 pub data Loss { start: Point, end: Point?, rate: Fraction, recovery: Integer? }
 
-// An income, and the coins that are left of it after tax.
-pub data Point { income: Integer, left: Integer }
+// An income, and the euros that are left of it after tax.
+pub data Point { income: Integer, left: Fraction }
 
 pub fn Section.new(book: Rulebook, household: Household) -> Section {
   work_out(book.rules_for(household), book.rounding) catch cause {
@@ -84,7 +84,7 @@ spec fn Loss.is_over(self, table: TaxTable, span: Span) -> Bool {
 }
 
 spec fn Point.is_at(self, table: TaxTable, income: Int) -> Bool {
-  @income.value() == income and @left.value() == table.left_at(income)
+  @income.value() == income and @left.value() == table.rounding.worth(table.left_at(income))
 }
 
 fn loss_over(table: TaxTable, span: Span) -> Loss {
@@ -97,7 +97,7 @@ fn loss_over(table: TaxTable, span: Span) -> Loss {
 }
 
 fn point_at(table: TaxTable, income: Integer) -> Point {
-  Point { income, left: table.left(income) }
+  Point { income, left: table.rounding.in_euros(table.left(income)) }
 }
 
 // True if it's over a single extra euro, and not a stretch.

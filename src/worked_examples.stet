@@ -4,12 +4,18 @@ import ./bands { Band }
 import ./collapse { collapse }
 import ./formula { Formula }
 import ./fraction { Fraction }
+import ./rounding { Rounding }
 import ./rules { Rule, amounts, exact_tax }
 import ./span { Span }
 import ./tax_table { TaxTable }
 
-// `amounts` has the amount that each rule gives, and `formula` is the table's.
-pub data Example { income: Integer, amounts: List<Fraction>, formula: Formula }
+pub data Example {
+  income: Integer,
+  amounts: List<Fraction>,  // what each rule gives
+  formula: Formula,         // the table's
+  unrounded: Fraction,      // what the formula comes to
+  tax: Fraction,            // the same, once it's rounded
+}
 
 // The last income of one band, and the first of the next.
 pub data Boundary { below: Example, above: Example }
@@ -27,13 +33,20 @@ pub fn at_boundaries(table: TaxTable, rules: [Rule]) -> List<Boundary> {
     }
   }
 
+  claim if succeeds {
+    every boundary in result {
+      boundary.below.follows_formula(table.rounding)
+        and boundary.above.follows_formula(table.rounding)
+    }
+  }
+
   var boundaries = List<Boundary>()
   for at in 1..table.bands.size {
     invariant boundaries.size == at - 1
 
     (lower, upper) = (table.bands[at - 1], table.bands[at])
-    below = example(rules, upper.span.first.sub_int(1), lower.formula)
-    above = example(rules, upper.span.first, upper.formula)
+    below = example(rules, upper.span.first.sub_int(1), lower.formula, table.rounding)
+    above = example(rules, upper.span.first, upper.formula, table.rounding)
     boundaries.push(Boundary { below, above })
   }
 
@@ -58,14 +71,24 @@ spec fn Example.has_amounts_of(self, rules: [Rule]) -> Bool {
     and every i, amount in @amounts { amount.value().equals(amounts(rules, @income.value())[i]) }
 }
 
-fn example(rules: [Rule], income: Integer, formula: Formula) -> Example {
+spec fn Example.follows_formula(self, rounding: Rounding) -> Bool {
+  exact = @formula.value_at(@income.value())
+  @unrounded.value() == exact and @tax.value() == rounding.worth(rounding.rounded(exact))
+}
+
+fn example(rules: [Rule], income: Integer, formula: Formula, rounding: Rounding) -> Example {
   claim if succeeds { result.income == income and result.formula == formula }
-  claim if succeeds { result.has_amounts_of(rules) }
+  claim if succeeds {
+    result.has_amounts_of(rules) and result.follows_formula(rounding)
+  }
 
   var span = Span { first: income }
+  unrounded = formula.at(income)
   Example {
     income,
     amounts: collapse(rules, edit span).map(each_rule => each_rule.at(income)),
     formula,
+    unrounded,
+    tax: rounding.apply(unrounded),
   }
 }
