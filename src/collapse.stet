@@ -8,6 +8,7 @@ import ./formula { Formula }
 import ./ratio { Ratio, equal_operands, equals_is_transitive }
 import ./rules { Bracket, Condition, Expression, Operator, Relation, Rule, amounts, bracket_tax }
 import ./span { Span }
+import ./switches { Ties }
 
 pub table Obstacle | message: Str {
   varying_product  | "multiplies two amounts that both vary with the income, so it has no table"
@@ -38,23 +39,8 @@ pub fn collapse(rules: [Rule], edit span: Span) -> List<Formula> {
     span.is_start_of(old span) and follow_rules(result, rules, span)
   }
 
-  var attempt = copy span
-  formulas = collapse_with(:joined, rules, edit attempt) catch failure {
-    // Only a span's two ends can be ties, so with more than one income between them, it's a curve.
-    if not attempt.has_at_most(3) { fail failure }
-    return collapse_with(:apart, rules, edit span)
-  }
-
-  span = attempt
-  formulas
+  switches.with_second_try(edit span, (ties, edit tried) => collapse_with(ties, rules, edit tried))
 }
-
-// What becomes of an income at which the two amounts in a `min` or a `max` are equal.
-//
-// Joined to the incomes on one side, it can make an amount seem to vary. `min(1, income)` has the
-// formula `income` from 0 to 1, so it couldn't multiply another that varies. Setting ties apart
-// mends that whatever the order, but it can move a table's boundaries, so it's only a second try.
-type Ties = joined | apart
 
 fn collapse_with(ties: Ties, rules: [Rule], edit span: Span) -> List<Formula> {
   claim if succeeds {
@@ -66,8 +52,8 @@ fn collapse_with(ties: Ties, rules: [Rule], edit span: Span) -> List<Formula> {
     // The span only ever shrinks, so the formulas that are already made go on holding.
     invariant span.is_start_of(old span) and follow_rules(formulas, rules[..at], span)
 
-    above = Above { rules: rules[..at], formulas, ties }
-    formula = above.formula_for(rule.expression, edit span) catch failure {
+    context = Context { rules: rules[..at], formulas, ties }
+    formula = context.formula_for(rule.expression, edit span) catch failure {
       obstacle = match failure {
         Obstacle(found) => found
         TooDeep(_) => :too_long
@@ -82,14 +68,14 @@ fn collapse_with(ties: Ties, rules: [Rule], edit span: Span) -> List<Formula> {
   formulas
 }
 
-// The rules above the one that's being collapsed, and their formulas.
-type Above { rules: [Rule], formulas: [Formula], ties: Ties }
+// What a rule is collapsed with: the rules above it, their formulas, and how this try treats ties.
+type Context { rules: [Rule], formulas: [Formula], ties: Ties }
 
-spec fn Above.value_of(self, expression: Expression, income: Int) -> Ratio {
+spec fn Context.value_of(self, expression: Expression, income: Int) -> Ratio {
   expression.value(amounts(@rules, income), income)
 }
 
-fn Above.formula_for(self, expression: Expression, edit span: Span) -> Formula {
+fn Context.formula_for(self, expression: Expression, edit span: Span) -> Formula {
   max_depth max_chain
 
   proved require follow_rules(@formulas, @rules, span)
@@ -108,12 +94,7 @@ fn Above.formula_for(self, expression: Expression, edit span: Span) -> Formula {
     :operation(operator, left, right) => {
       left_formula = @formula_for(left, edit span)
       right_formula = @formula_for(right, edit span)
-      if @ties is :apart and operator is :min | :max {
-        // This ends the span just before a tie, or at the tie if it starts with one.
-        _ = compare(:equal, left_formula, right_formula, edit span)
-      }
-
-      formula = apply(operator, left_formula, right_formula, edit span)
+      formula = apply(operator, left_formula, right_formula, @ties, edit span)
       prove every income: Integer {
         x = income.value()
         if span.has(x) { formula.value_at(x).equals(@value_of(expression, x)) }
@@ -147,7 +128,7 @@ fn Above.formula_for(self, expression: Expression, edit span: Span) -> Formula {
   }
 }
 
-fn Above.decide(self, condition: Condition, edit span: Span) -> Bool {
+fn Context.decide(self, condition: Condition, edit span: Span) -> Bool {
   max_depth max_chain
 
   proved require follow_rules(@formulas, @rules, span)
@@ -196,7 +177,13 @@ fn compare(relation: Relation, left: Formula, right: Formula, edit span: Span) -
   }
 }
 
-fn apply(operator: Operator, left: Formula, right: Formula, edit span: Span) -> Formula {
+fn apply(
+  operator: Operator,
+  left: Formula,
+  right: Formula,
+  ties: Ties,
+  edit span: Span,
+) -> Formula {
   claim span.is_start_of(old span)
   claim if succeeds {
     every income: Integer {
@@ -210,28 +197,18 @@ fn apply(operator: Operator, left: Formula, right: Formula, edit span: Span) -> 
   match operator {
     :plus => left.plus(right)
     :minus => left.minus(right)
-    :times =>
-      left.times(right) else left.times(pinned(right, span)) else fail Obstacle.varying_product
+    :times => switches.product(left, right, span) else fail Obstacle.varying_product
     :over => {
-      divisor = pinned(right, span)
+      divisor = switches.pinned(right, span)
       left.over(divisor)
         else fail if divisor.is_fixed() { Obstacle.zero_divisor } else { Obstacle.varying_divisor }
     }
-    :min => if left.stays_below(right, edit span) { left } else { right }
-    :max => if left.stays_below(right, edit span) { right } else { left }
-  }
-}
-
-// No amount varies over a single income. That matters for a switch such as
-// `min(1, max(0, income - 100))`, which has a sloping formula at the one income where it ties.
-fn pinned(amount: Formula, span: Span) -> Formula {
-  claim every income: Integer {
-    if span.has(income.value()) {
-      result.value_at(income.value()) == amount.value_at(income.value())
+    :min | :max => {
+      ties.separate(left, right, edit span)
+      is_left_lower = left.stays_below(right, edit span)
+      if is_left_lower == (operator is :min) { left } else { right }
     }
   }
-
-  if span.is_one_income() { Formula.fixed(amount.at(span.first)) } else { amount }
 }
 
 fn apply_brackets(brackets: [Bracket], amount: Formula, edit span: Span) -> Formula {
