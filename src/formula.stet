@@ -209,6 +209,34 @@ fn product_stays_below(slope: Integer, gap: Integer, edit span: Span) -> Bool {
   is_below
 }
 
+// Where one amount is, compared with another.
+pub type Side = below | at_or_above
+
+pub spec fn Formula.is_on(self, side: Side, other: Formula, income: Int) -> Bool {
+  @value_at(income).is_below(other.value_at(income)) == (side is :below)
+}
+
+// Returns the span's first income at which this amount is on that side of the other.
+pub fn Formula.first_on(self, side: Side, other: Formula, span: Span) -> Integer? {
+  proved require span.has(span.first.value())
+  claim if result is some(found) {
+    span.has(found.value()) and @is_on(side, other, found.value())
+  }
+
+  claim every income: Integer {
+    if span.has(income.value()) and @is_on(side, other, income.value()) {
+      result is some(found) and found.value() <= income.value()
+    }
+  }
+
+  var start = copy span
+  if @stays_below(other, edit start) == (side is :below) { return span.first }
+
+  // The span is only cut short where the amount changes sides. If it wasn't, it never does.
+  last = try start.last
+  if span.last is some(end) and end.compare(last) == 0 { none } else { last.add_int(1) }
+}
+
 pub proof fn same_figures_agree(a: Formula, b: Formula, income: Integer) {
   claim if a.rate().value().equals(b.rate().value())
       and a.deduction().value().equals(b.deduction().value()) {

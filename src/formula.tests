@@ -36,3 +36,19 @@ test compare_from {
   11, -3, -30 => (true, none)
   0, 0, 0     => (false, none)
 }
+
+// Searches from an income of 5 for one at which slope × income is on that side of a fixed amount.
+fn first_from_five(last: Int?, slope: Int, side: Side, amount: Int) -> Int? {
+  span = Span { first: Integer.from_int(5), last: last.map(income => Integer.from_int(income)) }
+  formula(slope, 0, 1).first_on(side, Formula.whole(amount), span)?.to_int()
+}
+
+test first_from_five {
+  none, 3, :below, 30       => 5
+  none, 3, :at_or_above, 30 => 10
+  10, 3, :at_or_above, 30   => 10
+  9, 3, :at_or_above, 30    => none
+  none, -3, :below, -30     => 11
+  10, -3, :below, -30       => none
+  none, 0, :below, 0        => none
+}

@@ -73,10 +73,7 @@ fn first_to_reach(amount: Formula, target: Integer, span: Span) -> Integer? {
     below_whole(amount.value_at(income.value()), target.value())
   }
 
-  var short = copy span
-  if not amount.stays_below(level, edit short) { return span.first }
-  last = try short.last
-  if span.last is some(end) and end.compare(last) == 0 { none } else { last.add_int(1) }
+  amount.first_on(:at_or_above, level, span)
 }
 
 proof fn below_whole(amount: Ratio, level: Int) {

@@ -44,11 +44,7 @@ fn refund_in(band: Band) -> Integer? {
     if band.span.has(x) and is_refund(band.formula, x) { result is not none }
   }
 
-  // The span is only cut short where the tax crosses zero.
-  var span = copy band.span
-  if band.formula.stays_below(Formula.whole(0), edit span) { return span.first }
-  last = try span.last
-  if band.span.last is some(end) and end.compare(last) == 0 { none } else { last.add_int(1) }
+  band.formula.first_on(:below, Formula.whole(0), band.span)
 }
 
 // The same promises in terms of the original rules. The income that's found has a tax below zero.
