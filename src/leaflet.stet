@@ -4,10 +4,11 @@ import ./contents { Refund, gather }
 import ./formula { Formula }
 import ./fraction { grouped }
 import ./jumps { Jump }
+import ./losses { Loss }
 import ./rounding { Rounding }
 import ./rulebook { Rulebook }
 import ./rules { Rule }
-import ./section { Loss, Section }
+import ./section { Section }
 import ./tax_table { TaxTable }
 import ./worked_examples { Boundary, Example }
 

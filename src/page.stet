@@ -9,11 +9,12 @@ import ./fraction { Fraction }
 import ./french { euros, no_break }
 import ./jumps { Jump }
 import ./labels { Labels, Unit }
+import ./losses { Loss }
 import ./precision { Precision }
 import ./rounding { Rounding }
 import ./rulebook { Rulebook }
 import ./rules { Rule }
-import ./section { Loss, Section }
+import ./section { Section }
 import ./tax_table { TaxTable }
 import ./worked_examples { Boundary, Example }
 

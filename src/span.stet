@@ -10,10 +10,6 @@ pub spec fn Span.has(self, income: Int) -> Bool {
   @first.value() <= income and not (@last is some(last) and last.value() < income)
 }
 
-pub spec fn Span.is_end(self, income: Int) -> Bool {
-  @first.value() == income or @last is some(last) and last.value() == income
-}
-
 // True if this is `longer` with any amount of its end cut off, short of all of it.
 pub spec fn Span.is_start_of(self, longer: Span) -> Bool {
   @first.value() == longer.first.value()
