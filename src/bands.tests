@@ -1,7 +1,7 @@
-import ./fraction { Fraction }
+import ./helpers { fraction }
 import ./rules { Condition, Expression }
 
-fn number(whole: Int) -> Expression { :number(Fraction.whole(Integer.from_int(whole))) }
+fn number(whole: Int) -> Expression { :number(fraction(whole)) }
 
 fn bands_of(expression: Expression) -> List<Text> {
   tabulate([Rule { name: "tax", line: 1, expression }]).map(band => {

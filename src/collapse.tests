@@ -1,8 +1,4 @@
-import ./fraction { Fraction }
-
-fn number(top: Int, bottom: Int = 1) -> Fraction {
-  Fraction { numerator: Integer.from_int(top), denominator: Integer.from_int(bottom) }
-}
+import ./helpers { fraction }
 
 // Returns the last rule's formula from this income on, and where that ends.
 fn collapsed(expressions: List<Expression>, first: Int) -> (Text, Int?) {
@@ -14,11 +10,11 @@ fn collapsed(expressions: List<Expression>, first: Int) -> (Text, Int?) {
 
 test "brackets are stretched by the household's shares" {
   scale: List<Bracket> = [
-    Bracket { threshold: number(100), rate: number(1, 10) },
-    Bracket { threshold: number(200), rate: number(3, 10) },
+    Bracket { threshold: fraction(100), rate: fraction(1, 10) },
+    Bracket { threshold: fraction(200), rate: fraction(3, 10) },
   ]
   rules: List<Expression> = [
-    :number(number(5, 2)),
+    :number(fraction(5, 2)),
     :operation(:times, :rule(0), :brackets(scale, :operation(:over, :income, :rule(0)))),
   ]
   expect collapsed(rules, 0) == ("0 x - 0", 250)
@@ -29,7 +25,7 @@ test "brackets are stretched by the household's shares" {
 test "only the branch that's taken has to have a formula" {
   square = Expression.operation(:times, :income, :income)
   rules: List<Expression> = [
-    :choice(:comparison(:below, :income, :number(number(50))), :income, square),
+    :choice(:comparison(:below, :income, :number(fraction(50))), :income, square),
   ]
   expect collapsed(rules, 0) == ("1 x - 0", 49)
   expect collapsed(rules, 50) fails NoFormula { obstacle: :varying_product, .. }
@@ -41,7 +37,7 @@ test "a divisor has to be fixed, and not zero" {
     ..,
   }
 
-  expect collapsed([:operation(:over, :income, :number(number(0)))], 1) fails NoFormula {
+  expect collapsed([:operation(:over, :income, :number(fraction(0)))], 1) fails NoFormula {
     obstacle: :zero_divisor,
     ..,
   }

@@ -1,6 +1,4 @@
-fn fraction(top: Int, bottom: Int) -> Fraction {
-  Fraction { numerator: Integer.from_int(top), denominator: Integer.from_int(bottom) }
-}
+import ./helpers { fraction }
 
 fn text_of(top: Int, bottom: Int) -> Text { fraction(top, bottom).text() }
 

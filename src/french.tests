@@ -1,6 +1,8 @@
+import ./helpers { fraction }
+
 // Returns the figure as a number, as money and as a percentage. A `~` stands for a no-break space.
 fn in_french(top: Int, bottom: Int) -> Text {
-  amount = Fraction { numerator: Integer.from_int(top), denominator: Integer.from_int(bottom) }
+  amount = fraction(top, bottom)
   "{number(amount)} | {money(amount)} | {percentage(amount)}".replace("\u{a0}", "~")
 }
 

@@ -1,8 +1,8 @@
-import ./rulebook { parse }
+import ./helpers { table_for }
 
-fn jumps_in(tax: Str, rounding: Rounding = Rounding {}) -> List<Text> {
-  table = TaxTable.new(parse("household \"A\" tax = {tax}").rules, rounding)
-  find_jumps(table).map(jump => "{jump.income}: {jump.before.money()} to {jump.after.money()}")
+fn jumps_in(tax: Str, rounding: Str? = none) -> List<Text> {
+  find_jumps(table_for(tax, rounding))
+    .map(jump => "{jump.income}: {jump.before.money()} to {jump.after.money()}")
 }
 
 test jumps_in {
@@ -24,13 +24,13 @@ test "a steep formula for just one income doesn't hide a jump" {
 
 test "an ordinary rate for just one income isn't a jump" {
   tax = "10% * income + 80% * min(1.5, max(0, income - 100.25))"
-  expect jumps_in(tax, Rounding { coin: :cent }).is_empty()
+  expect jumps_in(tax, "to the nearest cent").is_empty()
 }
 
 test "a step that rounding hides isn't a jump" {
   tax = "if income > 100 then 0.25 else 0"
   expect jumps_in(tax).is_empty()
-  expect jumps_in(tax, Rounding { coin: :cent }) == ["100: 0 to 0.25"]
+  expect jumps_in(tax, "to the nearest cent") == ["100: 0 to 0.25"]
 }
 
 test "a pause between two steep bands isn't a jump" {
@@ -44,6 +44,6 @@ test "a band of two incomes explains one euro at most" {
 
   // It's the rounded tax that has to move by more than a euro.
   expect jumps_in("1.01 * min(1, income)").is_empty()
-  expect jumps_in("1.01 * min(1, income)", Rounding { coin: :cent }) == ["0: 0 to 1.01"]
-  expect jumps_in("min(1, income)", Rounding { coin: :cent }).is_empty()
+  expect jumps_in("1.01 * min(1, income)", "to the nearest cent") == ["0: 0 to 1.01"]
+  expect jumps_in("min(1, income)", "to the nearest cent").is_empty()
 }

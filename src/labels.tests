@@ -1,3 +1,4 @@
+import ./helpers { book_for, mistake_in }
 import ./leaflet
 import ./rulebook { parse }
 
@@ -23,44 +24,37 @@ test row_shown {
   "show tax as \" Case\u{a0}2.042 # 1 \"", "tax" => "Case 2.042 # 1: euros"
 }
 
-fn mistake_in(text: Str) -> Text {
-  _ = parse(text) catch e { return "line {e.line}: {e.message}" }
-  "no mistake"
-}
-
-fn mistake_after_rules(lines: Str) -> Text { mistake_in("{rules}{lines}") }
+fn mistake_after_rules(lines: Str) -> Text? { mistake_in("{rules}{lines}") }
 
 test mistake_after_rules {
-  `show net as "X"`                            => "line 5: `net` isn't `income`, or a fact or a rule above this `show`"
-  `show min as "X"`                            => "line 5: `min` isn't `income`, or a fact or a rule above this `show`"
-  `show scale as "X"`                          => "line 5: `scale` isn't `income`, or a fact or a rule above this `show`"
-  "show\nnet\nas \"X\""                        => "line 5: `net` isn't `income`, or a fact or a rule above this `show`"
-  "show gross as \"X\"\nshow gross as \"Y\""   => "line 6: `gross` is already shown"
-  "show income as \"X\"\nshow income as \"X\"" => "line 6: `income` is already shown"
-  `show income in percent as "X"`              => "line 5: `income` is always money, so it can't be in percent"
-  "show tax\nin percent as \"X\""              => "line 5: `tax` is always money, so it can't be in percent"
-  `show "X"`                                   => "line 5: expected a name"
-  `show gross "X"`                             => "line 5: expected `as`"
-  `show gross in cents as "X"`                 => "line 5: expected `euros` or `percent`"
-  `show gross as " "`                          => "line 5: a name can't be blank"
+  `show net as "X"`                            => "5:1: `net` isn't `income`, or a fact or a rule above this `show`"
+  `show min as "X"`                            => "5:1: `min` isn't `income`, or a fact or a rule above this `show`"
+  `show scale as "X"`                          => "5:1: `scale` isn't `income`, or a fact or a rule above this `show`"
+  "show\nnet\nas \"X\""                        => "5:1: `net` isn't `income`, or a fact or a rule above this `show`"
+  "show gross as \"X\"\nshow gross as \"Y\""   => "6:1: `gross` is already shown"
+  "show income as \"X\"\nshow income as \"X\"" => "6:1: `income` is already shown"
+  `show income in percent as "X"`              => "5:1: `income` is always money, so it can't be in percent"
+  "show tax\nin percent as \"X\""              => "5:1: `tax` is always money, so it can't be in percent"
+  `show "X"`                                   => "5:6: expected a name"
+  `show gross "X"`                             => "5:12: expected `as`"
+  `show gross in cents as "X"`                 => "5:15: expected `euros` or `percent`"
+  `show gross as " "`                          => "5:17: a name can't be blank"
 }
 
 test "a `show` can't come before what it names" {
   expect mistake_in("household \"A\"\nshow tax as \"X\"\ntax = 1")
-    == "line 2: `tax` isn't `income`, or a fact or a rule above this `show`"
+    == "2:1: `tax` isn't `income`, or a fact or a rule above this `show`"
   expect mistake_in(
     `show income as "X" household "A": n = 1 show n as "N" household "B": n = 2 tax = n`
-  ) == "no mistake"
+  ) is none
 }
 
 // Each `show` is on its own line. Returns the line that's refused, counted from the first of them.
 fn clash_in(shows: [Text]) -> Int? {
-  _ = parse(rules + shows.map(show => "show {show}\n").join("")) catch e {
-    expect e.message.starts_with("another row has the label ")
-    return e.line - 4
-  }
-
-  none
+  mistake = try mistake_in(rules + shows.map(show => "show {show}\n").join(""))
+  (line, some(rest)) = mistake.cut(':') else panic("it has a line")
+  expect rest.starts_with("1: another row has the label ")
+  (line.to_int() else panic("it's a number")) - 4
 }
 
 test clash_in {
@@ -79,7 +73,7 @@ test clash_in {
 
 test "the words of a `show` are still names" {
   name = each("show", "as", "in", "euros", "percent")
-  expected = leaflet.write(parse(`household "A" tax = 5`))
+  expected = leaflet.write(book_for("5"))
   for definition in [": {name} = 5", " {name} = 5", " {name}  # a rule\n= 5"] {
     book = parse("household \"A\"{definition} tax = {name} show {name} in euros as \"X\"")
     expect leaflet.write(book) == expected

@@ -1,10 +1,8 @@
+import ./helpers { book_for, table_for }
 import ./rulebook { parse }
 import ./section { NoTable }
 
-fn formula_for(tax: Str) -> Text {
-  book = parse("household \"A\" tax = {tax}")
-  formula_text(TaxTable.new(book.rules, Rounding {}).bands[0].formula, "income")
-}
+fn formula_for(tax: Str) -> Text { formula_text(table_for(tax).bands[0].formula, "income") }
 
 test formula_for {
   "0"                       => "0"
@@ -16,18 +14,16 @@ test formula_for {
   "-income / 10 - 5"        => "income × -0.1 - 5"
 }
 
-fn rounding_told(setting: Str) -> Text {
-  write(parse("{setting} household \"A\" tax = income")).lines()[4]
-}
+fn rounding_told(rounding: Str?) -> Text { write(book_for("income", rounding)).lines()[4] }
 
 test rounding_told {
-  ""                          => "Then round the result to the nearest euro. A half goes up."
-  "round to the nearest euro" => "Then round the result to the nearest euro. A half goes up."
-  "round to the nearest cent" => "Then round the result to the nearest cent. A half goes up."
-  "round down to the euro"    => "Then round the result down to the euro."
-  "round down to the cent"    => "Then round the result down to the cent."
-  "round up to the euro"      => "Then round the result up to the euro."
-  "round up to the cent"      => "Then round the result up to the cent."
+  none                  => "Then round the result to the nearest euro. A half goes up."
+  "to the nearest euro" => "Then round the result to the nearest euro. A half goes up."
+  "to the nearest cent" => "Then round the result to the nearest cent. A half goes up."
+  "down to the euro"    => "Then round the result down to the euro."
+  "down to the cent"    => "Then round the result down to the cent."
+  "up to the euro"      => "Then round the result up to the euro."
+  "up to the cent"      => "Then round the result up to the cent."
 }
 
 test "a refund is explained once, straight after the rounding" {
@@ -65,7 +61,7 @@ test "a refund is explained once, straight after the rounding" {
 
 // Returns the figures in the line on refunds, if there is one.
 fn refund_told(rounding: Str, tax: Str) -> Text? {
-  line = write(parse("round {rounding} household \"A\" tax = {tax}")).lines()[5]
+  line = write(book_for(tax, rounding)).lines()[5]
   try line.strip_prefix("A result below zero is a refund, and is rounded like this: ")
 }
 
@@ -103,11 +99,9 @@ test "a boundary is worked through on both sides" {
     """)
 }
 
-fn leaflet_for(tax: Str) -> Text { write(parse("household \"A\" tax = {tax}")) }
-
 test "the note on jumps gives their direction and size" {
-  expect leaflet_for("income / 2").contains("\nSudden jumps in the tax: none\n")
-  expect leaflet_for("if income = 7 then 1 500 else 2").contains("""
+  expect write(book_for("income / 2")).contains("\nSudden jumps in the tax: none\n")
+  expect write(book_for("if income = 7 then 1 500 else 2")).contains("""
     Sudden jumps in the tax
       From an income of 6 to 7, the tax rises by 1 498, from 2 to 1 500.
       From an income of 7 to 8, the tax drops by 1 498, from 1 500 to 2.
@@ -115,9 +109,9 @@ test "the note on jumps gives their direction and size" {
 }
 
 test "the note on losses has single points, stretches and endless stretches" {
-  expect leaflet_for("income").contains("\nWhere earning more leaves less: none\n")
+  expect write(book_for("income")).contains("\nWhere earning more leaves less: none\n")
   tax = "(if income > 100 then 30 else 0) + 150% * (min(max(income, 200), 300) - 200) + 2 * max(0, income - 1 000)"
-  expect leaflet_for(tax).contains("""
+  expect write(book_for(tax)).contains("""
     Where earning more leaves less
       From an income of 100 to 101, what's left falls from 100 to 71.
         It takes an income of 130 to make up for that.
@@ -134,7 +128,7 @@ test "the note on losses has single points, stretches and endless stretches" {
 
 test "a tax in cents has its jumps and losses in euros" {
   tax = "(if income > 100 then 12.3450 else 0) + 150.5% * min(10, max(0, income - 200))"
-  expect leaflet_for("{tax} round down to the cent").contains("""
+  expect write(book_for(tax, "down to the cent")).contains("""
     Sudden jumps in the tax
       From an income of 100 to 101, the tax rises by 12.34, from 0 to 12.34.
 
@@ -150,7 +144,7 @@ test "a tax in cents has its jumps and losses in euros" {
 
 test "a switch made of min and max isn't mistaken for a curve" {
   switch = "min(1, max(0, income - 100))"
-  expect leaflet_for("{switch} * income / (1 + {switch})").contains("""
+  expect write(book_for("{switch} * income / (1 + {switch})")).contains("""
     Income from      to  Tax
               0     100  0
             101  and up  income × 0.5
@@ -158,8 +152,7 @@ test "a switch made of min and max isn't mistaken for a curve" {
 }
 
 fn bands_with(switch: Str) -> List<Text> {
-  book = parse("household \"A\" tax = income * 10% * {switch}")
-  TaxTable.new(book.rules, Rounding {}).bands
+  table_for("income * 10% * {switch}").bands
     .map(band => "{grouped(band.span.first)}: {formula_text(band.formula, "income")}")
 }
 

@@ -1,13 +1,16 @@
 import html
+import ./helpers { file_for }
 import ./printed { between }
 import ./rulebook { parse }
 
 // Returns the page, with a `~` for each no-break space.
-fn page_for(rules: Str) -> Text { write(parse(rules)).replace("\u{a0}", "~") }
+fn page_for(file: Str, precision: Precision = :exact) -> Text {
+  write(parse(file), precision).replace("\u{a0}", "~")
+}
 
 // Returns what follows the first instruction, up to the first household.
 fn instructions_for(rounding: Str, tax: Str) -> List<Text> {
-  page = page_for("round {rounding} household \"A\" tax = {tax}")
+  page = page_for(file_for(tax, rounding))
   rest = page.cut_text("sans arrondir.</p>\n").1 else panic("no instructions")
   rest.cut_text("<h2>").0.lines().map(line => copy line.trim_prefix("<p>").trim_suffix("</p>"))
 }
@@ -30,7 +33,7 @@ test "each rounding is told, and so is a refund's if there's one" {
 }
 
 test "the income to look up is named only if it's shown" {
-  expect page_for(`household "A" tax = 0`).contains("<h1>Barème de l’impôt</h1>\n<p>Cherchez ")
+  expect page_for(file_for("0")).contains("<h1>Barème de l’impôt</h1>\n<p>Cherchez ")
   expect page_for(`household "A" tax = 0 show income as "Revenu"`)
     .contains("</h1>\n<p>Revenu à retenir~: Revenu</p>\n<p>Cherchez ")
 }
@@ -40,19 +43,17 @@ test "an apostrophe stays as it was typed" {
     .contains("<h2>Parent d'un enfant : l’aîné &amp;#39;</h2>")
 }
 
-fn page_of_tax(tax: Str) -> Text { page_for("household \"A\" tax = {tax}") }
-
 test "a note with nothing to report is left out" {
-  expect not page_of_tax("income").contains("<h3>")
-  with_a_drop = page_of_tax("if income <= 7 then 1 500 else 2")
+  expect not page_for(file_for("income")).contains("<h3>")
+  with_a_drop = page_for(file_for("if income <= 7 then 1 500 else 2"))
   expect with_a_drop.contains("Sauts") and not with_a_drop.contains("laisse moins")
-  steep = page_of_tax("2 * income")
+  steep = page_for(file_for("2 * income"))
   expect steep.contains("laisse moins") and not steep.contains("Sauts")
 }
 
 test "the notes have rises, drops, single losses, stretches and endless stretches" {
   tax = "(if income = 7 then 1 500 else 0) + 4 / 3 * min(10, max(0, income - 200)) + 2 * max(0, income - 1 000)"
-  expect page_of_tax("{tax} round down to the cent").contains("""
+  expect page_for(file_for(tax, "down to the cent")).contains("""
     </table>
     <h3>Sauts de l’impôt</h3>
     <ul>
@@ -80,7 +81,7 @@ test "a household with no boundary has no examples" {
 
 // Returns how the example for a fixed amount ends.
 fn ending_for(rounding: Str, amount: Str) -> Text {
-  page = page_of_tax("if income <= 5 then {amount} else 100 round {rounding}")
+  page = page_for(file_for("if income <= 5 then {amount} else 100", rounding))
   (page.cut_text(", soit ").1 else panic("no example")).cut_text("</li>").0
 }
 
@@ -151,27 +152,22 @@ test "every character of the Latin alphabets can be in the writer's words" {
   check_words(words)
 }
 
-fn page_in_cents(rounding: Str, tax: Str) -> Text {
-  write(parse("round {rounding} household \"A\" tax = {tax}"), :cents).replace("\u{a0}", "~")
-}
-
 // With 2 677,50 €, an income of 18 138 € would owe 220 €, and not 221 €.
 test "in cents, a formula keeps all its digits, in the table and in a calculation" {
-  page = page_in_cents(
-    "to the nearest euro",
-    "if income < 18 138 then 0 else 0.159775 * income - 2 677.49885",
-  )
+  tax = "if income < 18 138 then 0 else 0.159775 * income - 2 677.49885"
+  page = page_for(file_for(tax, "to the nearest euro"), :cents)
   expect page.contains("<td>revenu × 0,159775 - 2~677,49885~€</td>")
   expect page.contains(" 18~138~€ × 0,159775 - 2~677,49885~€ ≈ 220,50~€, soit un impôt de 221~€.")
 }
 
 test "in cents, a fixed amount is exact in the table, and no tax is rounded twice" {
-  page = page_in_cents("to the nearest euro", "if income <= 5 then 0.499 else income + 0.499")
+  tax = "if income <= 5 then 0.499 else income + 0.499"
+  page = page_for(file_for(tax, "to the nearest euro"), :cents)
   expect page.contains("<td>0,499~€</td>") and page.contains("<td>revenu × 1 + 0,499~€</td>")
   expect page.contains(" le montant fixe de 0,499~€, soit un impôt de 0~€.")
   expect page.contains(" 6~€ × 1 + 0,499~€ ≈ 6,50~€, soit un impôt de 6~€.")
 
-  thirds = page_in_cents("down to the cent", "if income <= 5 then 2/3 else 0")
+  thirds = page_for(file_for("if income <= 5 then 2/3 else 0", "down to the cent"), :cents)
   expect thirds.contains(" le montant fixe de 2/3~€, soit un impôt de 0,66~€.")
   expect thirds.contains("<th>Impôt avant arrondi</th><td>0,67~€</td>")
 }
@@ -190,8 +186,8 @@ test "an example quotes its band's cell in the table, word for word" (
   })
 
   // The two bands are too far apart to meet at the boundary.
-  rules = "household \"A\" tax = if income <= 5 then {taxes[0]} else 3 000 000 + {taxes[1]}"
-  lines = write(parse(rules), precision).replace("\u{a0}", "~").lines().map(line => copy line)
+  file = file_for("if income <= 5 then {taxes[0]} else 3 000 000 + {taxes[1]}")
+  lines = page_for(file, precision).lines().map(line => copy line)
   rows = lines.filter(line => line.starts_with("<tr><td>"))
   examples = lines.filter(line => line.starts_with("<li>Pour "))
   expect rows.size == 2 and examples.size == 2
@@ -212,6 +208,7 @@ test "in cents, the line on refunds still rounds a half cent" {
     ("down to the", "-12,51"),
     ("up to the", "-12,50"),
   ] {
-    expect page_in_cents("{direction} cent", "-1").contains(": -12,505~€ devient {rounded}~€.")
+    expect page_for(file_for("-1", "{direction} cent"), :cents)
+      .contains(": -12,505~€ devient {rounded}~€.")
   }
 }

@@ -1,8 +1,8 @@
-import big { Integer }
+import ./helpers { fraction }
 
 // Returns the amount as it's shown, and whether that has changed it.
 fn show_as(precision: Precision, top: Int, bottom: Int) -> (Text, Bool) {
-  amount = Fraction { numerator: Integer.from_int(top), denominator: Integer.from_int(bottom) }
+  amount = fraction(top, bottom)
   (precision.shown(amount).money(), precision.changes(amount))
 }
 

@@ -1,11 +1,7 @@
-import ./rounding { Rounding }
-import ./rulebook { parse }
+import ./helpers { table_for }
 
 fn recovery_from_100(tax: Str) -> Int? {
-  table = TaxTable.new(
-    parse("household \"A\" tax = if income <= 100 then 0 else {tax}").rules,
-    Rounding {},
-  )
+  table = table_for("if income <= 100 then 0 else {tax}")
   recovery_from(table, Integer.from_int(100))?.to_int()
 }
 

@@ -1,11 +1,7 @@
-fn round_thousandths(thousandths: Int, direction: Direction, coin: Coin) -> Text {
-  rounding = Rounding { direction, coin }
-  amount = Fraction {
-    numerator: Integer.from_int(thousandths),
-    denominator: Integer.from_int(1_000),
-  }
+import ./helpers { fraction }
 
-  rounding.apply(amount).money()
+fn round_thousandths(thousandths: Int, direction: Direction, coin: Coin) -> Text {
+  Rounding { direction, coin }.apply(fraction(thousandths, 1_000)).money()
 }
 
 test round_thousandths {

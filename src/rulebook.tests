@@ -1,18 +1,10 @@
-import big { Integer }
 import random
-import ./fraction { Fraction }
 import ./french
+import ./helpers { book_for, file_for, fraction, mistake_in, tax_in }
 import ./leaflet
 import ./samples { make_sample }
-import ./tax_table { TaxTable }
 
 const income_tax: [u8] = embed "../examples/income-tax.rules"
-
-fn tax_in(text: Str, household: Size, income: Int) -> Text {
-  book = parse(text)
-  table = TaxTable.new(book.rules_for(book.households[household]), book.rounding)
-  table.rounding.in_euros(table.tax(Integer.from_int(income))).money()
-}
 
 fn income_tax_on(household: Size, income: Int) -> Text {
   tax_in(income_tax.utf8_lossy(), household, income)
@@ -73,12 +65,7 @@ test "comments and line endings change neither a leaflet nor a mistake's line" (
   }
 
   expect leaflet.write(parse(commented)) == leaflet.write(parse(plain))
-  _ = parse("{commented}?") catch e {
-    expect (e.line, e.column) == (plain.lines().size + 1, 1)
-    return
-  }
-
-  panic("the mistake wasn't found")
+  expect mistake_in("{commented}?") == "{plain.lines().size + 1}:1: expected a name"
 }
 
 // These are the spaces that typesetters put in figures: plain, no-break, figure, thin and narrow.
@@ -109,12 +96,6 @@ const places: List<Text> = [
   "household \"A\"\ntax = if income > 1 then ? else 0",
 ]
 
-// Returns the leaflet, or else the mistake and its line.
-fn outcome_of(text: Str) -> Text {
-  book = parse(text) catch e { return "line {e.line}: {e.message}" }
-  leaflet.write(book)
-}
-
 type Lead = Int where 1 <= it <= 999
 type Group = Int where 0 <= it <= 999
 type Groups = List<Group> where 1 <= it.size <= 4
@@ -126,8 +107,9 @@ test "an amount with points between its thousands is refused, wherever it is" (
   groups = ["{lead}"] + thousands.map(group => group.zero_pad(3))
   for place in places {
     for cents in ["", ",50", ".50"] {
-      refusal = outcome_of(place.replace("?", groups.join(".") + cents))
-      expect refusal.starts_with("line 2: ") and refusal.contains("thousands")
+      refusal =
+        mistake_in(place.replace("?", groups.join(".") + cents)) else panic("it was accepted")
+      expect refusal.starts_with("2:") and refusal.contains("thousands")
       expect refusal.contains("`{groups.join(" ")}`") and refusal.contains("`{lead}.{groups[1]}0`")
     }
   }
@@ -137,7 +119,7 @@ test "each way out of that refusal gives the number that was meant" (lead: Lead,
   (digits, decimal) = ("{lead}{rest.zero_pad(3)}", "{lead}.{rest.zero_pad(3)}")
   for place in places {
     spaced = parse(place.replace("?", "{lead} {rest.zero_pad(3)}"))
-    expect leaflet.write(spaced) == outcome_of(place.replace("?", digits))
+    expect leaflet.write(spaced) == leaflet.write(parse(place.replace("?", digits)))
   }
 
   for (written, meant) in [
@@ -145,8 +127,7 @@ test "each way out of that refusal gives the number that was meant" (lead: Lead,
     ("{decimal}%", "{digits} / 100000"),
     ("{decimal} %", "{digits} / 100000"),
   ] {
-    expect leaflet.write(parse("household \"A\" tax = {written}"))
-      == outcome_of("household \"A\" tax = {meant}")
+    expect leaflet.write(book_for(written)) == leaflet.write(book_for(meant))
   }
 }
 
@@ -157,12 +138,16 @@ test "a figure that's copied from either edition keeps its value, or is refused"
   top: Top,
   bottom: Bottom,
 ) {
-  value = Fraction { numerator: Integer.from_int(top), denominator: Integer.from_int(bottom) }
-  meant = outcome_of("household \"A\" tax = income * ({top} / {bottom})")
+  value = fraction(top, bottom)
+  meant = leaflet.write(book_for("income * ({top} / {bottom})"))
   english = [value.text(), value.money(), "{value.in_percent().text()}%"]
   for figure in english[..] + [french.number(value), french.percentage(value)] {
-    outcome = outcome_of("household \"A\" tax = income * {figure}")
-    expect outcome == meant or outcome.starts_with("line 1: ")
+    file = file_for("income * {figure}")
+    if mistake_in(file) is some(refusal) {
+      expect refusal.starts_with("1:")
+    } else {
+      expect leaflet.write(parse(file)) == meant
+    }
   }
 }
 
@@ -173,8 +158,8 @@ test "a fraction of a percent is refused, wherever it is" {
   (top, bottom) = (each(numbers), each(numbers))
   for place in places {
     for sign in ["%", " %", "\u{a0}%"] {
-      refusal = outcome_of(place.replace("?", "{top}/{bottom}{sign}"))
-      expect refusal.starts_with("line 2: ")
+      refusal = mistake_in(place.replace("?", "{top}/{bottom}{sign}")) else panic("it was accepted")
+      expect refusal.starts_with("2:")
       expect refusal.contains("`({top}% / {bottom})`") and refusal.contains("`{top} / {bottom}%`")
     }
   }
@@ -183,15 +168,16 @@ test "a fraction of a percent is refused, wherever it is" {
 test "each way out of that refusal gives the amount that was meant" {
   (top, bottom) = (each(numbers), each(numbers))
   for rule in ["income * ?", "905 / ?", "905/ -?", "905 / # a rate\n?", "1 - ? * income"] {
-    file = "household \"A\" tax = {rule}"
-    advice = outcome_of(file.replace("?", "{top}/{bottom} %")).split('`').list()
+    file = file_for(rule)
+    refusal = mistake_in(file.replace("?", "{top}/{bottom} %")) else panic("it was accepted")
+    advice = refusal.split('`').list()
     expect advice.size == 5
     for (written, meant) in [
       (advice[1], "({top} / {bottom} / 100)"),
       (advice[3], "{top} / ({bottom} / 100)"),
     ] {
       expect leaflet.write(parse(file.replace("?", written)))
-        == outcome_of(file.replace("?", meant))
+        == leaflet.write(parse(file.replace("?", meant)))
     }
   }
 }
@@ -216,17 +202,12 @@ test amount_of {
   "1/4*100%"     => "0.25"
 }
 
-// The text follows a line that has a household.
-fn mistake_in(text: Str) -> Text {
-  _ = parse("household \"A\": shares = 1\n{text}") catch e {
-    return "{e.line}:{e.column}: {e.message}"
-  }
-
-  "no mistake"
+fn mistake_after_household(lines: Str) -> Text? {
+  mistake_in("household \"A\": shares = 1\n{lines}")
 }
 
-test mistake_in {
-  "tax = 1"                               => "no mistake"
+test mistake_after_household {
+  "tax = 1"                               => none
   ""                                      => "2:1: the last rule has to be `tax = ...`"
   "tax = 1\nrebate = 2"                   => "3:11: the last rule has to be `tax = ...`"
   "tax = tax"                             => "2:7: `tax` isn't defined above this rule"
@@ -247,9 +228,6 @@ test mistake_in {
 }
 
 test "there has to be a household" {
-  expect parse("") fails scan.ParseError { message: "there's no household", .. }
-  expect parse("tax = 1") fails scan.ParseError {
-    message: "name a household above the first rule",
-    ..,
-  }
+  expect mistake_in("") == "1:1: there's no household"
+  expect mistake_in("tax = 1") == "1:1: name a household above the first rule"
 }

@@ -1,16 +1,12 @@
-import ./fraction { Fraction }
+import ./helpers { fraction }
 import ./rules { Bracket }
-
-fn number(top: Int, bottom: Int = 1) -> Fraction {
-  Fraction { numerator: Integer.from_int(top), denominator: Integer.from_int(bottom) }
-}
 
 // At 11, two brackets each take 0.40, which would round to nothing by itself.
 fn tax_on(income: Int) -> Int? {
   brackets: List<Bracket> = [
-    Bracket { threshold: number(0), rate: number(4, 100) },
-    Bracket { threshold: number(10), rate: number(4, 10) },
-    Bracket { threshold: number(20), rate: number(1, 2) },
+    Bracket { threshold: fraction(0), rate: fraction(4, 100) },
+    Bracket { threshold: fraction(10), rate: fraction(4, 10) },
+    Bracket { threshold: fraction(20), rate: fraction(1, 2) },
   ]
   rules = [Rule { name: "tax", line: 1, expression: :brackets(brackets, :income) }]
   TaxTable.new(rules, Rounding {}).tax(Integer.from_int(income)).to_int()
