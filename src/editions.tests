@@ -5,7 +5,9 @@ import ./exact { exact }
 import ./leaflet
 import ./page
 import ./precision { Precision }
-import ./printed { between, cells_in, figures, is_heading, note_in, number }
+import ./reading {
+  between, cells_in, figures, note_in, number, split_by_household, written_figures,
+}
 import ./rulebook { parse }
 import ./samples { make_sample }
 
@@ -97,23 +99,15 @@ const sentences: List<(Text, Text)> = [
 ]
 
 fn sentence(line: Str) -> Text {
-  (english, french) = sentences.first_where(pair => figures(line, pair.0) is not none)
-    else panic("unknown sentence: {line}")
-  (english_words, french_words) = (english.split('#').list(), french.split('#').list())
-  var rest = line.trim_prefix(english_words[0]), translated = copy french_words[0]
-  for at in 1..english_words.size {
-    (figure, after) = if at == english_words.size - 1 {
-      (rest.trim_suffix(english_words[at]), "")
-    } else {
-      (before, following) = rest.cut_text(english_words[at])
-      (before, following else panic("the sentence matched"))
-    }
-
-    translated.add(in_french(figure) + french_words[at])
-    rest = after
+  for (english, french) in sentences {
+    found = written_figures(line, english) else continue
+    words = french.split('#').list()
+    var translated = copy words[0]
+    for at, figure in found { translated.add(in_french(figure) + words[at + 1]) }
+    return translated
   }
 
-  translated
+  panic("unknown sentence: {line}")
 }
 
 fn calculation(line: Str, income: Str, precision: Precision) -> Text {
@@ -201,19 +195,16 @@ fn check_page(seed: u64, precision: Precision) {
   expect french.count("Un résultat négatif") == english.count("A result below zero")
   expect english.contains("refund") or not french.contains("remboursement")
 
-  paragraphs = english.split_text("\n\n").list()
-  sections = paragraphs
-    .split_where(paragraph => is_heading(paragraph))[1..]
-    .map(section => "\n\n{section.join("\n\n")}\n\n")
+  (_, sections) = split_by_household(english)
   var reader = Reader.new(french, precision)
   for at, household in sample.households {
     expect reader.next() == household.name
-    reader.check_table_and_notes(sections[at])
+    reader.check_table_and_notes(sections[at].text)
   }
 
   if english.contains("Worked examples") { expect reader.next() == "Exemples de calcul" }
   for at, household in sample.households {
-    examples = sections[at].split_text("\nWorked examples at ").list()
+    examples = sections[at].text.split_text("\nWorked examples at ").list()
     if examples.size > 1 { expect reader.next() == household.name }
     for example in examples[1..] { reader.check_example(example, units) }
   }

@@ -1,6 +1,6 @@
 import html
 import ./helpers { file_for }
-import ./printed { between }
+import ./reading { between }
 import ./rulebook { parse }
 
 // Returns the page, with a `~` for each no-break space.

@@ -3,59 +3,14 @@
 import ./exact { Exact, exact, greatest, least }
 import ./leaflet
 import ./model { Household }
+import ./reading { between, cells_in, figures, note_in, number, split_by_household }
 import ./rulebook
 import ./samples { make_sample }
-
-pub fn number(text: Str) -> Exact {
-  plain = text.replace(" ", "")
-  (decimal, divisor) = plain.cut('/')
-  var top: i128 = 0, bottom: i128 = (divisor else "1").to_int() else panic("bad number {text}")
-  for digit in decimal.trim_prefix("-").replace(".", "").bytes {
-    top = top * 10 + (digit.to_digit(10) else panic("bad number {text}"))
-  }
-
-  for _ in 0..(decimal.cut('.').1 else "").size { bottom *= 10 }
-  exact(if decimal.starts_with("-") { -top } else { top }, bottom)
-}
 
 fn whole(text: Str) -> i128 {
   income = number(text)
   if income.bottom != 1 { panic("bad income {text}") }
   income.top
-}
-
-// Returns what follows `start`, up to `end` or else all of it.
-pub fn between(text: Str, start: Str, end: Str) -> Text {
-  (text.cut_text(start).1 else panic("no `{start}` in {text}")).cut_text(end).0
-}
-
-// Returns the numbers that stand for each `#` in the pattern, or none if the line is worded
-// otherwise.
-pub fn figures(line: Str, pattern: Str) -> List<Exact>? {
-  words = pattern.split('#').list()
-  var rest = try line.strip_prefix(words[0]), found = List<Exact>()
-  for at in 1..words.size {
-    (figure, after) = if at == words.size - 1 {
-      (try rest.strip_suffix(words[at]), "")
-    } else {
-      (before, following) = rest.cut_text(words[at])
-      (before, try following)
-    }
-
-    if not figure.bytes.all(byte => "0123456789 ./-".has(byte)) { return none }
-    found.push(number(figure))
-    rest = after
-  }
-
-  found
-}
-
-// Returns the lines under a note's title.
-pub fn note_in(printed: Str, title: Str) -> List<Text> {
-  note = between(printed, "\n\n{title}", "\n\n")
-  if note == ": none" { return [] }
-  expect note.starts_with("\n")
-  note.lines()[1..].map(line => copy line.trim())
 }
 
 fn work_out(formula: Str, income: i128) -> Exact {
@@ -72,10 +27,6 @@ fn work_out(formula: Str, income: i128) -> Exact {
   } else {
     number(formula)
   }
-}
-
-pub fn cells_in(line: Str) -> List<Text> {
-  line.split_text("  ").filter(cell => not cell.is_blank()).map(cell => copy cell.trim())
 }
 
 data Row { first: i128, last: i128?, formula: Text }
@@ -120,20 +71,14 @@ data Case { model: Household, printed: Text, rows: List<Row>, incomes: List<i128
 // its own section.
 fn for_each_household(seed: u64, check: fn(Case)) {
   sample = make_sample(seed)
-  paragraphs = leaflet.write(rulebook.parse(sample.text)).split_text("\n\n").list()
-  headings = paragraphs.filter(paragraph => is_heading(paragraph))
-  expect headings.map(heading => copy heading.lines()[0])
-    == sample.households.map(household => household.name)
-
-  parts = paragraphs.split_where(paragraph => is_heading(paragraph))
+  (top, sections) = split_by_household(leaflet.write(rulebook.parse(sample.text)))
+  expect sections.map(section => section.name) == sample.households.map(household => household.name)
   for at, model in sample.households {
-    printed = "{parts[0].join("\n\n")}\n\n{parts[at + 1].join("\n\n")}\n\n"
+    printed = top + sections[at].text
     rows = rows_in(printed)
     check(Case { model, printed, rows, incomes: incomes_to_try(rows, sample.unit) })
   }
 }
-
-pub fn is_heading(paragraph: Str) -> Bool { paragraph.ends_with("--") }
 
 // These are the lowest incomes, others spread over the rules' amounts and far beyond them, and
 // those in the middle of each band and around its ends.
