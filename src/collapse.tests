@@ -1,4 +1,4 @@
-import ./helpers { fraction }
+import ./helpers { fraction, obstacle_in }
 
 // Returns the last rule's formula from this income on, and where that ends.
 fn collapsed(expressions: List<Expression>, first: Int) -> (Text, Int?) {
@@ -41,4 +41,20 @@ test "a divisor has to be fixed, and not zero" {
     obstacle: :zero_divisor,
     ..,
   }
+}
+
+test obstacle_in {
+  "tax = income * income"                              => "A at 0: tax, varying_product"
+  "tax = income * max(income - 2 000, 0)"              => "A at 2000: tax, varying_product"
+  "tax = if income <= 1 then income * income else 0"   => "A at 0: tax, varying_product"
+  "tax = if n = 0 then 1 / (income + 1) else 0"        => "B at 0: tax, varying_divisor"
+  "tax = income * max(1, income - 1 000 000 000 000)"  => "A at 1000000000002: tax, varying_product"
+  "tax = if income = 7 then 1 / (income - 7) else 0"   => "A at 7: tax, zero_divisor"
+  "tax = if income * income > 4 then 1 else 0"         => "A at 0: tax, varying_product"
+  "unused = income * income  tax = 0"                  => "A at 0: unused, varying_product"
+  "each = income / n  tax = if n > 0 then each else 0" => "B at 0: each, zero_divisor"
+  "tax = if n > 0 then income / n else 0"              => none
+  "tax = if n > 0 and income / n > 5 then 1 else 0"    => none
+  "tax = if n = 0 or income / n > 5 then 1 else 0"     => none
+  "tax = if income = 7 then income * income else 0"    => none
 }

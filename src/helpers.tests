@@ -1,7 +1,9 @@
 // What the tests of many modules need.
 import big { Integer }
 import ./fraction { Fraction }
+import ./leaflet
 import ./rulebook { Rulebook, parse }
+import ./section { NoTable }
 import ./tax_table { TaxTable }
 
 pub fn fraction(top: Int, bottom: Int = 1) -> Fraction {
@@ -31,5 +33,15 @@ pub fn tax_in(file: Str, household: Size, income: Int) -> Text {
 // Returns the mistake that stops a rules file from being read, as in "2:7: expected a name".
 pub fn mistake_in(file: Str) -> Text? {
   _ = parse(file) catch e { return "{e.line}:{e.column}: {e.message}" }
+  none
+}
+
+// Returns why some household has no table, if one hasn't. `n` is 1 for household A, and 0 for B.
+pub fn obstacle_in(rules: Str) -> Text? {
+  book = parse("household \"A\": n = 1  household \"B\": n = 0  {rules}")
+  _ = leaflet.write(book) catch NoTable(e) {
+    return "{e.household} at {e.cause.income}: {e.cause.rule}, {e.cause.obstacle.name}"
+  }
+
   none
 }

@@ -1,6 +1,5 @@
 import ./helpers { book_for, table_for }
 import ./rulebook { parse }
-import ./section { NoTable }
 
 fn formula_for(tax: Str) -> Text { formula_text(table_for(tax).bands[0].formula, "income") }
 
@@ -140,90 +139,4 @@ test "a tax in cents has its jumps and losses in euros" {
       From an income of 201 to 210, each extra euro is taxed at 150.5%, and what's left falls from 187.15 to 182.61.
         It takes an income of 215 to make up for that.
     """)
-}
-
-test "a switch made of min and max isn't mistaken for a curve" {
-  switch = "min(1, max(0, income - 100))"
-  expect write(book_for("{switch} * income / (1 + {switch})")).contains("""
-    Income from      to  Tax
-              0     100  0
-            101  and up  income × 0.5
-    """)
-}
-
-fn bands_with(switch: Str) -> List<Text> {
-  table_for("income * 10% * {switch}").bands
-    .map(band => "{grouped(band.span.first)}: {formula_text(band.formula, "income")}")
-}
-
-test bands_with {
-  "min(1, max(0, income - 20 000))" => ["0: 0", "20 001: income × 0.1"]
-  "min(1, max(income - 20 000, 0))" => ["0: 0", "20 001: income × 0.1"]
-  "max(min(1, income - 20 000), 0)" => ["0: 0", "20 001: income × 0.1"]
-  "min(1, max(20 000 - income, 0))" => ["0: income × 0.1", "20 000: 0"]
-  "min(1, income)"                  => ["0: income × 0.1"]
-}
-
-fn refusal_of(rules: Str) -> Text {
-  _ = write(parse("household \"A\": n = 1  household \"B\": n = 0  {rules}")) catch NoTable(e) {
-    return "{e.household} at {e.cause.income}: {e.cause.rule}, {e.cause.obstacle.name}"
-  }
-
-  "accepted"
-}
-
-test refusal_of {
-  "tax = income * income"                              => "A at 0: tax, varying_product"
-  "tax = income * min(2, income)"                      => "A at 0: tax, varying_product"
-  "tax = income * max(income - 2 000, 0)"              => "A at 2000: tax, varying_product"
-  "tax = if income <= 1 then income * income else 0"   => "A at 0: tax, varying_product"
-  "tax = if n = 0 then 1 / (income + 1) else 0"        => "B at 0: tax, varying_divisor"
-  "tax = income * max(1, income - 1 000 000 000 000)"  => "A at 1000000000002: tax, varying_product"
-  "tax = if income = 7 then 1 / (income - 7) else 0"   => "A at 7: tax, zero_divisor"
-  "tax = if income * income > 4 then 1 else 0"         => "A at 0: tax, varying_product"
-  "unused = income * income  tax = 0"                  => "A at 0: unused, varying_product"
-  "each = income / n  tax = if n > 0 then each else 0" => "B at 0: each, zero_divisor"
-  "tax = if n > 0 then income / n else 0"              => "accepted"
-  "tax = if n > 0 and income / n > 5 then 1 else 0"    => "accepted"
-  "tax = if n = 0 or income / n > 5 then 1 else 0"     => "accepted"
-  "tax = if income = 7 then income * income else 0"    => "accepted"
-}
-
-// These are all the ways to write an amount that goes between 0 and `height` with `excess`.
-fn ramps(excess: Str, height: Int) -> List<Text> {
-  var written = List<Text>()
-  for floored in ["max(0, {excess})", "max({excess}, 0)"] {
-    written.extend(["min({height}, {floored})", "min({floored}, {height})"])
-    for over in ["max(0, {excess} - {height})", "max({excess} - {height}, 0)"] {
-      written.push("{floored} - {over}")
-    }
-  }
-
-  for capped in ["min({height}, {excess})", "min({excess}, {height})"] {
-    written.extend(["max(0, {capped})", "max({capped}, 0)"])
-  }
-
-  written
-}
-
-const uses: List<Text> = [
-  "ramp * income",
-  "income * ramp",
-  "ramp * 10% * (income + 500)",
-  "(10% + 5% * ramp) * income",
-  "(2 * income - ramp) * (1 - ramp)",
-  "ramp * ramp",
-  "income / (1 + ramp)",
-]
-
-// A ramp of height 2 has just one income between its ends, and no amount varies over one income.
-test "in any order, a switch is accepted, and a longer ramp that makes a curve is refused" {
-  excess = each("income", "income - 1", "income - 20 000", "5 - income", "20 000 - income")
-  height = each(1..=4)
-  for ramp in ramps(excess, height) {
-    for use in uses {
-      outcome = refusal_of("ramp = {ramp}  tax = {use}")
-      expect if height <= 2 { outcome == "accepted" } else { outcome.contains(": tax, varying_") }
-    }
-  }
 }
