@@ -1,6 +1,6 @@
 // Reads a whole rules file.
 import scan { Scanner }
-import ./expressions { Meaning, Names, read_expression }
+import ./expressions { Names, read_expression }
 import ./labels { FixedRow, Labels, Row, Show, Unit }
 import ./rounding { Coin, Direction, Rounding }
 import ./rules { Bracket, Rule }
