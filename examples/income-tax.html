@@ -3,7 +3,7 @@
 <head>
 <meta charset="utf-8">
 <meta name="viewport" content="width=device-width, initial-scale=1">
-<title>Income tax on 2023 income</title>
+<title>Impôt sur les revenus de 2023</title>
 <style>
 body { font-family: sans-serif; line-height: 1.4; max-width: 50em; margin: auto; padding: 1em }
 h1, h2, h3 { color: #000091; break-after: avoid }
@@ -14,11 +14,11 @@ th { background: #f0f0fa }
 </style>
 </head>
 <body>
-<h1>Income tax on 2023 income</h1>
+<h1>Impôt sur les revenus de 2023</h1>
 <p>Revenu à retenir : Revenu net imposable</p>
 <p>Cherchez la tranche de votre revenu en euros entiers, et calculez sa formule sans arrondir.</p>
 <p>Arrondissez ensuite le résultat à l’euro le plus proche. À mi-chemin, arrondissez au-dessus.</p>
-<h2>Single person</h2>
+<h2>Personne seule</h2>
 <table class="bands">
 <tr><th>Revenu de</th><th>à</th><th>Impôt</th></tr>
 <tr><td>0 €</td><td>17 139 €</td><td>0 €</td></tr>
@@ -54,7 +54,7 @@ th { background: #f0f0fa }
 <ul>
 <li>Quand le revenu passe de 32 007 € à 32 008 €, ce qui reste tombe de 32 007 € à 31 947 €. Il faut un revenu de 32 079 € pour compenser cette perte.</li>
 </ul>
-<h2>Couple with two children</h2>
+<h2>Couple avec deux enfants</h2>
 <table class="bands">
 <tr><th>Revenu de</th><th>à</th><th>Impôt</th></tr>
 <tr><td>0 €</td><td>43 301 €</td><td>0 €</td></tr>
@@ -73,7 +73,7 @@ th { background: #f0f0fa }
 <li>Quand le revenu passe de 43 301 € à 43 302 €, ce qui reste tombe de 43 301 € à 43 241 €. Il faut un revenu de 43 373 € pour compenser cette perte.</li>
 </ul>
 <h2>Exemples de calcul</h2>
-<h3>Single person</h3>
+<h3>Personne seule</h3>
 <table class="example">
 <tr><th>Revenu net imposable</th><th>17 139 €</th><th>17 140 €</th></tr>
 <tr><th>Nombre de parts</th><td>1</td><td>1</td></tr>
@@ -205,7 +205,7 @@ th { background: #f0f0fa }
 <li>Pour 354 212 €, le barème donne 354 212 € × 0,41 - 31 542,56 € = 113 684,36 €, soit un impôt de 113 684 €.</li>
 <li>Pour 354 213 €, le barème donne 354 213 € × 0,45 - 45 711,04 € = 113 684,81 €, soit un impôt de 113 685 €.</li>
 </ul>
-<h3>Couple with two children</h3>
+<h3>Couple avec deux enfants</h3>
 <table class="example">
 <tr><th>Revenu net imposable</th><th>43 301 €</th><th>43 302 €</th></tr>
 <tr><th>Nombre de parts</th><td>3</td><td>3</td></tr>

@@ -1,10 +1,10 @@
 # A simplified French income tax, with the figures for 2023 income. It's an illustration only.
-title "Income tax on 2023 income"
+title "Impôt sur les revenus de 2023"
 round to the nearest euro
 
-household "Single person":            adults = 1, shares = 1
+household "Personne seule":           adults = 1, shares = 1
 household "Couple":                   adults = 2, shares = 2
-household "Couple with two children": adults = 2, shares = 3
+household "Couple avec deux enfants": adults = 2, shares = 3
 
 brackets scale
   11% above  11 294

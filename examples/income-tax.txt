@@ -1,11 +1,11 @@
-Income tax on 2023 income
-=========================
+Impôt sur les revenus de 2023
+=============================
 
 Find the band for your income in whole euros, and work out its formula without rounding.
 Then round the result to the nearest euro. A half goes up.
 
-Single person
--------------
+Personne seule
+--------------
 
 Income from       to  Tax
           0   17 139  0
@@ -170,7 +170,7 @@ Worked examples at 354 212 and 354 213
   By the table:  354 212 × 0.41 - 31 542.56 = 113 684.36, so the tax is 113 684
                  354 213 × 0.45 - 45 711.04 = 113 684.81, so the tax is 113 685
 
-Couple with two children
+Couple avec deux enfants
 ------------------------
 
 Income from       to  Tax
