@@ -1,52 +1,69 @@
 # Tax Ready Reckoner
 
-Collapses layered tax rules into a leaflet. For each household type, it has a table of income bands
-with one multiplication and one subtraction each, notes on sudden jumps and on where earning more
-leaves less, and worked examples on both sides of every boundary. All arithmetic is in exact fractions.
+A tax is written as layers of brackets, household shares, caps and rebates, but the public needs
+something simpler. This command reads those rules and prints a leaflet. For each type of household,
+the leaflet has a table of income bands, each with one multiplication and one subtraction, which gives
+exactly the same tax as the rules. It also notes where the tax jumps and where earning more leaves
+less, and it works through an example on each side of every boundary.
 
-    stet build
-    tmp/main examples/income-tax.rules > leaflet.txt
-    tmp/main --public examples/income-tax.rules > leaflet.html    # the public edition, in French
-    tmp/main --public --cents examples/income-tax.rules           # the same, with amounts to the cent
-
-Here is part of [the English leaflet](examples/income-tax.txt):
-
-    Income from       to  Tax
-              0   17 139  0
-         17 140   28 797  income × 0.159775 - 2 677.49885
-         28 798   28 810  income × 0.43575 - 10 624.750925
-         28 811   82 341  income × 0.3 - 6 713.77
-         82 342  177 106  income × 0.41 - 15 771.28
-        177 107   and up  income × 0.45 - 22 855.52
-
-    Sudden jumps in the tax
-      From an income of 17 139 to 17 140, the tax rises by 61, from 0 to 61.
-
-    Where earning more leaves less
-      From an income of 17 139 to 17 140, what's left falls from 17 139 to 17 079.
-        It takes an income of 17 211 to make up for that.
-
-A sudden jump is a rise or a drop in the rounded tax, from one income to the next, that's steeper
-than the band of either income explains. A band of one or two incomes explains one euro at most, so
-a band of two that takes the tax from 6 000 to 3 000 to 0 gives two jumps. **A band of three incomes
-or more is a slope, however steep.** One that takes the tax from 6 000 to 4 000, 2 000 and 0 gives no
-jump, and is only seen in the table. The same rise is reported as a loss.
-
-If any household's tax is below zero before rounding at any whole income, even if it rounds to 0, one
-more line follows the line on how to round. Its figures depend only on the rounding:
-
-    A result below zero is a refund, and is rounded like this: -12.50 becomes -13.
-
-Give `-` for the file to read standard input. The exit code is 1 for rules that are malformed or
-have no table, 2 for a wrong command line or an unreadable file, and 3 if the output can't be written.
-If the program that it's piped to stops reading, it ends quietly with 141.
-
-The time that it takes grows with the square of the number of brackets: about a second for 1 000,
-and 12 seconds for 4 000.
-
-## Writing rules
+## A first leaflet
+This rules file is [examples/small.rules](examples/small.rules):
 
     title "A small tax"
+    household "Single"
+
+    brackets scale
+      10% above 10 000
+
+    # Less than 61 isn't collected.
+    gross = scale(income)
+    tax = if gross < 61 then 0 else gross
+
+From the top of the project, build the program and run it on that file:
+
+    stet build
+    tmp/main examples/small.rules
+
+It prints this leaflet:
+
+    A small tax
+    ===========
+
+    Find the band for your income in whole euros, and work out its formula without rounding.
+    Then round the result to the nearest euro. A half goes up.
+
+    Single
+    ------
+
+    Income from      to  Tax
+              0  10 609  0
+         10 610  and up  income × 0.1 - 1 000
+
+    Sudden jumps in the tax
+      From an income of 10 609 to 10 610, the tax rises by 61, from 0 to 61.
+
+    Where earning more leaves less
+      From an income of 10 609 to 10 610, what's left falls from 10 609 to 10 549.
+        It takes an income of 10 677 to make up for that.
+
+    Worked examples at 10 609 and 10 610
+      By the rules:  income  10 609  10 610
+                     gross   60.90   61
+                     tax     0       61
+      By the table:  10 609 has the fixed amount 0, so the tax is 0
+                     10 610 × 0.1 - 1 000 = 61, so the tax is 61
+
+[examples/income-tax.rules](examples/income-tax.rules) is a fuller example, with three households.
+These commands write [its leaflet](examples/income-tax.txt), which is in English, and
+[its public edition](examples/income-tax.html), which is a web page in French:
+
+    tmp/main examples/income-tax.rules > leaflet.txt
+    tmp/main --public examples/income-tax.rules > leaflet.html
+
+## Writing rules
+This file has household shares, a cap and a rebate:
+
+    title "A family tax"
     round to the nearest euro
 
     household "Single": shares = 1
@@ -65,13 +82,15 @@ and 12 seconds for 4 000.
   line ending will do, including a word processor's. A no-break space (U+00A0 or U+202F), a thin
   space (U+2009) or a figure space (U+2007) is read as a plain one.
 - **`title`** and **`round`** are optional. Round `to the nearest`, `down to the` or `up to the`
-  `euro` or `cent`. The default is to the nearest euro.
+  `euro` or `cent`. The default is to the nearest euro. Only the final tax is rounded, and all the
+  arithmetic before that is in exact fractions.
 - **Households** go above the rules. Each gives a number for the same facts, separated by commas.
   You choose the facts and their names.
 - **Brackets** apply each rate to the part of an amount between its threshold and the next. Nothing
   is due below the first. Start a new line for a rate of 100% or more, since `500 100%` is one number.
 - **A rule** names an amount. It can use `income`, the facts, and the brackets and rules above it.
-  The last rule is `tax`, and a negative tax is a refund.
+  The income is a whole number of euros, from 0 up, and there's no highest one. The last rule is
+  `tax`, and a negative tax is a refund.
 - **Amounts** use `+ - * /`, parentheses, `min(a, b, ...)`, `max(a, b, ...)` and
   `if ... then ... else ...`. The `else` takes all that follows it, so put the `if` in parentheses
   to add to its result.
@@ -91,14 +110,30 @@ and 12 seconds for 4 000.
   all divisions. Only a rule can divide: a fact or a bracket takes just a number.
 
 A rule that multiplies two amounts that both vary with the income, or divides by such an amount,
-makes a curve. It's refused, with its line, the household and the income. A switch made of `min` and
-`max` that goes between 0 and 1 in one euro, such as `min(1, max(income - 20 000, 0))` or
-`min(1, income)`, makes no curve. It can multiply any amount, in whichever order it's written.
+makes a curve. It's never approximated, but is refused, with its line, the household and the income.
+A switch made of `min` and `max` that goes between 0 and 1 in one euro, such as
+`min(1, max(income - 20 000, 0))` or `min(1, income)`, makes no curve. It can multiply any amount, in
+whichever order it's written.
+
+## Jumps and refunds in the leaflet
+A sudden jump is a rise or a drop in the rounded tax, from one income to the next, that's steeper
+than the band of either income explains. A band of one or two incomes explains one euro at most, so
+a band of two that takes the tax from 6 000 to 3 000 to 0 gives two jumps. **A band of three incomes
+or more is a slope, however steep.** One that takes the tax from 6 000 to 4 000, 2 000 and 0 gives no
+jump, and is only seen in the table. The same rise is reported as a loss.
+
+If any household's tax is below zero before rounding at any whole income, even if it rounds to 0, one
+more line follows the line on how to round. Its figures depend only on the rounding. With the
+default, which is to the nearest euro, it reads:
+
+    A result below zero is a refund, and is rounded like this: -12.50 becomes -12.
+
+With `round down to the euro`, -12.50 becomes -13 instead.
 
 ## The public edition
 `--public` prints one self-contained web page in French instead, ready to post or print, such as
 [this one](examples/income-tax.html). It has the same bands, jumps, losses and boundaries as the
-English leaflet. Errors stay in English with the same exit codes, and a refusal prints no page.
+English leaflet.
 
 - **Order.** First come the title (by default "Barème de l’impôt") and the instructions, with the
   line on refunds exactly when the English leaflet has it. Then comes each household's table, with
@@ -114,7 +149,8 @@ English leaflet. Errors stay in English with the same exit codes, and a refusal 
   other ends "soit un impôt de", even if its tax was below zero before rounding. Tables and notes
   keep their minus signs.
 - **Your words** (the title, names and labels) are printed as they were read, and are never
-  translated or restyled, so write them in French. `&`, `<` and `>` become `&amp;`, `&lt;` and `&gt;`.
+  translated or restyled, so write them in French. Only `&`, `<` and `>` are escaped, as `&amp;`,
+  `&lt;` and `&gt;`.
 
 ### Amounts to the cent
 With `--cents`, before or after `--public`, the worked examples have their amounts of money to the
@@ -134,6 +170,8 @@ it's a wrong command line, with exit code 2.
   `tax`, or is shown `in euros`. Incomes and the notes' amounts are whole cents already.
 
 ### Choosing the rows of the examples
+Each `show` line in the rules puts an amount in the page's worked examples, under a label. The
+comments here say how an amount of 2.5 would read:
 
     show income as "Revenu net imposable"
     show shares as "Nombre de parts"            # 2,5
@@ -153,9 +191,21 @@ it's a wrong command line, with exit code 2.
 - What's shown never changes the English leaflet. `show`, `as`, `in`, `euros` and `percent` can still
   be the names of facts, scales and rules.
 
+## Errors, exit codes and speed
+Give `-` for the file to read standard input. Errors are always in English, and rules that are
+refused print no leaflet or page.
+
+The exit code is 1 for rules that are malformed or have no table, 2 for a wrong command line or an
+unreadable file, and 3 if the output can't be written. If the program that the output is piped to
+stops reading, this one ends quietly with 141.
+
+The time that it takes grows with the square of the number of brackets. It's about a second for
+1 000, and 12 seconds for 4 000.
+
 ## What's proved
-These hold for any rules that have been read and accepted, and for whole incomes of any size. They're
-about what the program works out. Reading the rules and printing the results are only tested.
+`stet prove` checks these for any rules that have been read and accepted, and for whole incomes of any
+size. They're about what the program works out. Reading the rules and printing the results are only
+tested.
 - **The table.** Its tax is exactly the tax that the rules give, rounded once at the end. Every
   income from zero up is in exactly one band. Each band starts at an income where the formula of the
   band before would be wrong, so neighbors never have the same rate and deduction. A band has just
@@ -170,7 +220,8 @@ about what the program works out. Reading the rules and printing the results are
   where the loss starts. If none is found, there's none.
 - **Sudden jumps.** One is found exactly where one more euro makes the rounded tax rise or drop by
   more than the band of either income can explain, allowing for rounding. A band of one or two
-  incomes explains one euro at most. The tax before and after the jump is the rules' tax.
+  incomes explains one euro at most. The tax before and after the jump is the rules' tax, and the
+  jump's size is their difference.
   - Every rise or drop of more than a euro is found, unless one of its two incomes is in a band of
     three or more whose rate explains it.
   - If all of a table's rates are from 0% to 100%, every drop is found, and every rise of more than a
@@ -182,7 +233,7 @@ about what the program works out. Reading the rules and printing the results are
   zero at some whole income. If none is found, the rounded tax is never below zero either.
 - **Worked examples.** There's one for the last income below each boundary, and one for the first
   above it. Each has the amount that every rule gives, and its band's formula, which comes to the
-  rules' tax.
+  rules' tax. Its final tax is that amount, rounded.
 - **Rounding for `--cents`** gives a whole number of cents that's at most half a cent from the true
   amount, and a half goes up. An amount counts as changed, which calls for `≈`, exactly when it
   wasn't whole cents already. Without `--cents`, that step changes nothing. Which figures on the page
@@ -197,22 +248,24 @@ They rely on the claims of Stet's `big` library, and say nothing of a run that's
 doesn't finish.
 
 ## What's only tested
-- Reading the rules file, refusing points between thousands, fractions of a percent and wrong `show`
-  lines, and giving each household its own facts.
-- Writing the leaflet: the sentence on how to round, that each figure is in its place and unrounded,
-  and the figures that are worked out as it's written, such as the size of a jump.
-- Writing the page: its wording, its rows, and that it has every band, jump, loss and boundary of the
-  English leaflet, with exactly the same values. With `--cents`, that the worked examples' amounts are
-  rounded, that `≈` is in its place, and that the formulas and other figures stay the same. That an
-  example quotes its band's formula or fixed amount exactly.
-- That your words are printed unchanged, and never act as markup. The page is built with Stet's
-  `Html` type, which escapes all that's put in it, and then only its apostrophes are put back.
-- That the line on refunds is printed once if one was found for any household, and otherwise not at
-  all, and the figures in it.
-- That jumps are listed in order of income, that no jump or loss is listed twice, and that a loss
-  across a boundary has its own line.
-- That valid rules are accepted, including a switch in any order, that a refusal prints no
-  leaflet, and that the program finishes.
+`stet test --scripts` tries these on chosen and made-up rules, but nothing proves them.
+- The rules file is read as described above, and each household gets its own facts. Points between
+  thousands, fractions of a percent, wrong `show` lines and curves are refused.
+- The leaflet says how to round, and whether a jump is a rise or a drop. Each of its figures is in its
+  place, and unrounded.
+- The page has the wording and the rows described above. It has every band, jump, loss and boundary of
+  the English leaflet, with exactly the same values, and an example quotes its band's formula or
+  fixed amount exactly.
+- With `--cents`, the worked examples' amounts are rounded, `≈` is in its place, and the formulas and
+  other figures stay the same.
+- Your words are printed unchanged, and never act as markup. The page is built with Stet's `Html`
+  type, which escapes all that's put in it, and then only its apostrophes are put back.
+- The line on refunds has the right figures. It's printed once if a refund was found for any
+  household, and otherwise not at all.
+- Jumps are listed in order of income, no jump or loss is listed twice, and a loss across a boundary
+  has its own line.
+- Valid rules are accepted, including a switch in any order. A refusal prints no leaflet, and the
+  program finishes.
 
 The tests make up rules files (src/samples.tests) with up to three households, every operator and
 comparison, and all six roundings. They read the printed leaflets back as the public would

@@ -16,6 +16,22 @@ test "the example's leaflet, from a file or standard input" with scenarios {
   })
 }
 
+const readme: [u8] = embed "../README.md"
+const small_tax: [u8] = embed "../examples/small.rules"
+
+fn is_block_in_readme(text: Str) -> Bool {
+  block = text.lines().map(line => if line.is_empty() { "\n" } else { "    {line}\n" }).join("")
+  readme.contains(":\n\n{block}\n")
+}
+
+test "README.md's first rules file and its leaflet are exactly as shown" with scenarios {
+  expect is_block_in_readme(small_tax.utf8_lossy())
+  with_tool(() => {
+    outcome = run_command("-", input: small_tax.utf8_lossy())
+    expect outcome.exit_code == 0 and is_block_in_readme(outcome.stdout)
+  })
+}
+
 // Each case is a rules file, whose first line says what it checks, and the output that it has to
 // give. That's a leaflet in NAME.txt, or a page in NAME.html, which is in cents if NAME starts so.
 const cases = embed "../test/cases/"
