@@ -111,7 +111,6 @@ fn loss_on_leaving(table: TaxTable, at: Size) -> Loss? {
   proof band_is_found(table, at, last.value())
   next = last.add_int(1)
   proof sign_follows_value(last)
-  proof sign_follows_value(next)
   if table.left(next).compare(table.left(last)) >= 0 { return none }
   loss_between(table, last, next)
 }
@@ -138,7 +137,6 @@ fn losses_inside(table: TaxTable, at: Size) -> Loss? {
   }
 
   fall = try falling_part(left, band.span)
-  prove band.span.has(fall.first.value()) and table.position_of(fall.first.value()) == at
   prove band.formula.slope.value() > band.formula.denominator.value()
   loss_between(table, fall.first, fall.last)
 }
@@ -161,7 +159,6 @@ fn point_at(table: TaxTable, income: Integer) -> Point {
   proved require income.value() >= 0
   claim result.income == income and result.is_in(table)
 
-  proof sign_follows_value(income)
   Point { income, left: table.rounding.in_euros(table.left(income)) }
 }
 

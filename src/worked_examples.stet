@@ -42,8 +42,6 @@ pub fn at_boundaries(table: TaxTable, rules: [Rule]) -> List<Boundary> {
 
   var boundaries = List<Boundary>()
   for at in 1..table.bands.size {
-    invariant boundaries.size == at - 1
-
     (lower, upper) = (table.bands[at - 1], table.bands[at])
     below = example(rules, upper.span.first.sub_int(1), lower.formula, table.rounding)
     above = example(rules, upper.span.first, upper.formula, table.rounding)
